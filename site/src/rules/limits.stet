@@ -1,0 +1,23 @@
+// What the singer can manage: a range, and a largest leap.
+import ./pitch { Pitch, semitones_between }
+
+pub table Leap | semitones: Int | label: Str {
+  step         | 2              | "a step"
+  third        | 4              | "a third"
+  fourth       | 5              | "a fourth"
+  fifth        | 7              | "a fifth"
+  sixth        | 9              | "a sixth"
+  octave       | 12             | "an octave"
+}
+
+pub fn Leap.allows(self, from: Pitch, to: Pitch) -> Bool {
+  semitones_between(from, to) <= @semitones
+}
+
+pub data Limits {
+  low: Pitch,
+  high: Pitch,
+  leap: Leap,
+  // Whether the leap limit also covers the way from the last note back to the first.
+  covers_repeat: Bool = true,
+} where low <= high

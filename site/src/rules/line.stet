@@ -1,0 +1,17 @@
+// The flight that was drawn. Time is cut into slots, each as long as an eighth note.
+
+pub const bar_count = 8
+pub const slots_per_bar = 8
+pub const slot_count = bar_count * slots_per_bar
+pub const max_height = 1000
+
+pub type Bar = Int where 0 <= it < bar_count
+pub type Slot = Int where 0 <= it < slot_count
+
+// The bottom of the sky is the lowest note of the range, and the top is the highest.
+pub type Height = Int where 0 <= it <= max_height
+
+// The line's height in the middle of each slot, or none where the pen was lifted.
+pub type Line = [Height?; slot_count]
+
+pub const empty_line: Line = [none; slot_count]

@@ -1,0 +1,19 @@
+import ./line { Slot }
+import ./pitch { Pitch }
+
+// The lengths that one written note can have.
+pub table Length | slots: Int | label: Str {
+  eighth         | 1          | "eighth"
+  quarter        | 2          | "quarter"
+  dotted_quarter | 3          | "dotted quarter"
+  half           | 4          | "half"
+  dotted_half    | 6          | "dotted half"
+  whole          | 8          | "whole"
+}
+
+pub data Note { key start: Slot, length: Length, pitch: Pitch, is_pinned: Bool = false }
+
+// The first slot after the note.
+pub fn Note.end(self) -> Int { @start + @length.slots }
+
+pub fn Note.covers(self, slot: Int) -> Bool { @start <= slot < @end() }

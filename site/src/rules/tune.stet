@@ -1,0 +1,102 @@
+// A line and the notes that were fitted to it. The brief's rules are claims on this type, so
+// nothing that breaks one can be shown, played or saved.
+import ./limits { Limits }
+import ./line { Line, empty_line, slot_count, slots_per_bar }
+import ./note { Note }
+import ./pitch { semitones_between }
+
+pub type Tune {
+  pub readonly limits: Limits,
+  pub readonly line: Line,
+  pub readonly notes: List<Note>,
+}
+  // Notes come one at a time, and each lies inside one bar.
+  claim every i in 1..@notes.size { @notes[i - 1].end() <= @notes[i].start }
+  claim every note in @notes {
+    note.start / slots_per_bar == (note.end() - 1) / slots_per_bar
+  }
+  // There's a note wherever the line is drawn, and silence wherever it isn't.
+  claim every slot in 0..slot_count {
+    (@line[slot] is not none) == (any note in @notes { note.covers(slot) })
+  }
+  // Every note is within the range.
+  claim every note in @notes { @limits.low <= note.pitch <= @limits.high }
+  // No leap is over the limit, even across a breath, or as the loop comes round.
+  claim every i in 1..@notes.size {
+    semitones_between(@notes[i - 1].pitch, @notes[i].pitch) <= @limits.leap.semitones
+  }
+  claim if @limits.covers_repeat and @notes.size > 0 {
+    (first, last) = (@notes[0], @notes[@notes.size - 1])
+    if first.start < slots_per_bar and last.end() > slot_count - slots_per_bar {
+      semitones_between(last.pitch, first.pitch) <= @limits.leap.semitones
+    }
+  }
+  // Within a phrase, the tune never steps against the line.
+  claim every i in 1..@notes.size { moves_with(@line, @notes[i - 1], @notes[i]) }
+
+fn moves_with(line: Line, before: Note, after: Note) -> Bool {
+  if before.end() < after.start { return true }
+  (some(from), some(to)) = (line[before.start], line[after.start]) else return false
+  (to < from or after.pitch >= before.pitch) and (to > from or after.pitch <= before.pitch)
+}
+
+pub fn Tune.silent(limits: Limits) -> Tune { Tune { limits, line: empty_line, notes: [] } }
+
+// Returns none if the notes would break a rule.
+pub fn Tune.checked(limits: Limits, line: Line, notes: [Note]) -> Tune? {
+  claim if result is some(tune) {
+    tune.limits == limits and tune.line == line and tune.notes == notes
+  }
+
+  if not (keeps_time(notes) and covers_line(line, notes) and is_singable(limits, notes)) {
+    return none
+  }
+
+  if not all_neighbors(notes, (before, after) => moves_with(line, before, after)) { return none }
+  Tune { limits, line, notes }
+}
+
+// Whether a tune that sounds from `start` to `end` runs on into its own repeat. While its first
+// or last bar is empty, it stops and starts afresh.
+pub fn closes_loop(start: Int, end: Int) -> Bool {
+  start < slots_per_bar and end > slot_count - slots_per_bar
+}
+
+fn keeps_time(notes: [Note]) -> Bool {
+  all_neighbors(notes, (before, after) => before.end() <= after.start)
+    and notes.all(note => note.start % slots_per_bar + note.length.slots <= slots_per_bar)
+}
+
+fn covers_line(line: Line, notes: [Note]) -> Bool {
+  claim result == every slot in 0..slot_count {
+    (line[slot] is not none) == (any note in notes { note.covers(slot) })
+  }
+
+  for slot in 0..slot_count {
+    if (line[slot] is none) == notes.any(note => note.covers(slot)) { return false }
+  }
+
+  true
+}
+
+fn is_singable(limits: Limits, notes: [Note]) -> Bool {
+  (some(first), some(last)) = (notes.first(), notes.last()) else return true
+  if limits.covers_repeat and closes_loop(first.start, last.end()) {
+    if not limits.leap.allows(last.pitch, first.pitch) { return false }
+  }
+
+  all_neighbors(notes, (before, after) => limits.leap.allows(before.pitch, after.pitch))
+    and notes.all(note => limits.low <= note.pitch <= limits.high)
+}
+
+fn all_neighbors(notes: [Note], agree: pure fn(Note, Note) -> Bool) -> Bool {
+  claim result == every i in 1..notes.size { agree(notes[i - 1], notes[i]) }
+
+  for i in 1..notes.size {
+    if not agree(notes[i - 1], notes[i]) { return false }
+  }
+
+  true
+}
+
+pub fn Tune.note_at(self, slot: Int) -> Note? { @notes.first_where(note => note.covers(slot)) }

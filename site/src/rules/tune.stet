@@ -1,7 +1,7 @@
 // A line and the notes that were fitted to it. The brief's rules are claims on this type, so
 // nothing that breaks one can be shown, played or saved.
 import ./limits { Limits }
-import ./line { Line, empty_line, slot_count, slots_per_bar }
+import ./line { Line, Slot, empty_line, slot_count, slots_per_bar }
 import ./note { Note }
 import ./pitch { semitones_between }
 
@@ -11,7 +11,9 @@ pub type Tune {
   pub readonly notes: List<Note>,
 }
   // Notes come one at a time, and each lies inside one bar.
-  claim every i in 1..@notes.size { @notes[i - 1].end() <= @notes[i].start }
+  claim every later in 0..@notes.size {
+    every earlier in 0..later { @notes[earlier].end() <= @notes[later].start }
+  }
   claim every note in @notes {
     note.start / slots_per_bar == (note.end() - 1) / slots_per_bar
   }
@@ -63,8 +65,20 @@ pub fn closes_loop(start: Int, end: Int) -> Bool {
 }
 
 fn keeps_time(notes: [Note]) -> Bool {
-  all_neighbors(notes, (before, after) => before.end() <= after.start)
+  are_in_order(notes)
     and notes.all(note => note.start % slots_per_bar + note.length.slots <= slots_per_bar)
+}
+
+fn are_in_order(notes: [Note]) -> Bool {
+  claim result == every later in 0..notes.size {
+    every earlier in 0..later { notes[earlier].end() <= notes[later].start }
+  }
+
+  for i, note in notes {
+    if notes[..i].any(earlier => earlier.end() > note.start) { return false }
+  }
+
+  true
 }
 
 fn covers_line(line: Line, notes: [Note]) -> Bool {
@@ -100,3 +114,27 @@ fn all_neighbors(notes: [Note], agree: pure fn(Note, Note) -> Bool) -> Bool {
 }
 
 pub fn Tune.note_at(self, slot: Int) -> Note? { @notes.first_where(note => note.covers(slot)) }
+
+// The type's claim speaks of neighboring notes. This is the brief's wording: however long a
+// stretch is, if the line never dips along it, no note in it is lower than an earlier one.
+pub proof fn rising_stretch_never_falls(tune: Tune, earlier: Int, later: Int) {
+  require 0 <= earlier <= later < tune.notes.size
+  require rises(tune.line, tune.notes[earlier].start, tune.notes[later].start)
+  claim tune.notes[earlier].pitch <= tune.notes[later].pitch
+
+  if earlier < later {
+    (before, after) = (tune.notes[later - 1], tune.notes[later])
+    rising_stretch_never_falls(tune, earlier, later - 1)
+    prove tune.line[before.end()] is not none
+    prove before.end() == after.start
+    prove moves_with(tune.line, before, after)
+  }
+}
+
+spec fn rises(line: Line, from: Slot, to: Slot) -> Bool {
+  every left in from..=to {
+    every right in left..=to {
+      line[left] is some(low) and line[right] is some(high) and low <= high
+    }
+  }
+}

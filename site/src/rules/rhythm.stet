@@ -1,0 +1,113 @@
+// Chooses a rhythm from the line's bends. Every way to divide a bar is given a cost, and the
+// cheapest wins. Costs are in the same units as heights.
+import ./line { Line, Slot, slot_count, slots_per_bar }
+import ./note { Length }
+import ./variation { Variation, whim }
+
+// The more that a note costs, the more the line has to move to earn one.
+pub table Pace | label: Str | note_cost: Int | usual_longest: Int {
+  calm         | "Calm"     | 190            | 8
+  flowing      | "Flowing"  | 75             | 4
+  lively       | "Lively"   | 28             | 2
+}
+
+// A note that has no pitch yet.
+pub data Span { start: Slot, length: Length }
+
+pub fn Span.end(self) -> Int { @start + @length.slots }
+
+data Division { spans: List<Span> = [], cost: Int = 0 }
+
+// Divides whatever is drawn from `from` up to `to` into notes.
+pub fn choose_rhythm(
+  line: Line,
+  from: Int,
+  to: Int,
+  pace: Pace,
+  variation: Variation,
+) -> List<Span> {
+  var spans = List<Span>(), start = from
+  for slot in from..to {
+    if line[slot] is none {
+      start = slot + 1
+    } else if slot + 1 == to or (slot + 1) % slots_per_bar == 0 or line[slot + 1] is none {
+      spans.extend(divide(line, start, slot + 1, pace, variation))
+      start = slot + 1
+    }
+  }
+
+  spans
+}
+
+// Divides an unbroken stretch of one bar.
+fn divide(line: Line, from: Int, to: Int, pace: Pace, variation: Variation) -> List<Span> {
+  // best[n] is the cheapest division of the first n slots.
+  var best: List<Division> = [Division {}]
+  for end in from + 1..=to {
+    options = Length.all.filter(length => length.slots <= end - from).map(length => {
+      span = Span { start: end - length.slots, length }
+      before = best[span.start - from]
+      Division {
+        spans: before.spans + [span],
+        cost: before.cost + cost(line, span, pace, variation),
+      }
+    })
+
+    best.push(options.min_by(it => it.cost) else panic("an eighth note always fits"))
+  }
+
+  best[to - from].spans
+}
+
+fn cost(line: Line, span: Span, pace: Pace, variation: Variation) -> Int {
+  slots = span.length.slots
+  ends_phrase = height_at(line, span.end()) is none
+
+  // A phrase likes to come to rest on a long note, and to keep moving until then.
+  length_cost = if ends_phrase {
+    70 * max(3 - slots, 0)
+  } else {
+    30 * max(slots - pace.usual_longest, 0)
+  }
+
+  // The whims repeat every two bars, so a variation's figures come back, as they do in a song.
+  figure = span.start % (2 * slots_per_bar) * slots_per_bar + slots
+
+  pace.note_cost
+    + drift(line, span)
+    + syncopation(span)
+    + length_cost
+    - bend(line, span.start)
+    + whim(variation, figure, 60)
+}
+
+// How far the line wanders off while a note is held.
+fn drift(line: Line, span: Span) -> Int {
+  heights = line[span.start..span.end()].filter_map(it => it)
+  heights.sum(height => (height - heights[0]).abs())
+}
+
+// How strongly the line asks for a new note here. Any corner counts, and a crest or a dip counts
+// by how far it stands out, so that a shaky hand doesn't make notes.
+fn bend(line: Line, slot: Slot) -> Int {
+  (some(before), some(here), some(after)) =
+    (height_at(line, slot - 1), line[slot], height_at(line, slot + 1)) else return 0
+
+  corner = min((2 * here - before - after).abs() / 2, 60)
+  if here == before or (here - before) * (after - here) > 0 { return corner }
+  surroundings = (height_at(line, slot - 2) else before) + (height_at(line, slot + 2) else after)
+  corner + (2 * (2 * here - surroundings).abs() - 30).clamp(0, 160)
+}
+
+// A note is harder to sing if it's held over a stronger beat than it began on.
+fn syncopation(span: Span) -> Int {
+  position = span.start % slots_per_bar
+  middle = slots_per_bar / 2
+  off_beat = if position % 2 == 1 { 40 * (span.length.slots - 1) } else { 0 }
+  over_middle = if 0 < position < middle < position + span.length.slots { 45 } else { 0 }
+  off_beat + over_middle
+}
+
+fn height_at(line: Line, slot: Int) -> Int? {
+  if 0 <= slot < slot_count { line[slot] } else { none }
+}

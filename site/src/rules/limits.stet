@@ -21,3 +21,7 @@ pub data Limits {
   // Whether the leap limit also covers the way from the last note back to the first.
   covers_repeat: Bool = true,
 } where low <= high
+
+pub fn Limits.pitches(self) -> List<Pitch> {
+  List.filled_by(@high - @low + 1, i => Pitch(@low + i))
+}

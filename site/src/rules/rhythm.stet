@@ -63,9 +63,9 @@ fn cost(line: Line, span: Span, pace: Pace, variation: Variation) -> Int {
   slots = span.length.slots
   ends_phrase = height_at(line, span.end()) is none
 
-  // A phrase likes to come to rest on a long note, and to keep moving until then.
+  // A phrase likes to come to rest on a long note, at the height where its line ends.
   length_cost = if ends_phrase {
-    70 * max(3 - slots, 0)
+    70 * max(3 - slots, 0) + drift(line, span) / 2
   } else {
     30 * max(slots - pace.usual_longest, 0)
   }

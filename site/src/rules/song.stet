@@ -1,0 +1,93 @@
+// A tune with its style, and the ways to change one. A change returns none if the pinned notes
+// leave no way to keep the rules.
+import ./compose { compose }
+import ./limits { Limits }
+import ./line { Line, slot_count }
+import ./note { Note }
+import ./style { Landscape, Style }
+import ./tune { Tune }
+
+pub data Song { tune: Tune, style: Style }
+
+pub fn Song.blank() -> Song {
+  Song {
+    tune: Tune.silent(Limits { low: 12, high: 23, leap: :fifth }),
+    style: Style { landscape: :meadow, chords: Landscape.meadow.chords },
+  }
+}
+
+pub fn Song.pins(self) -> List<Note> { @tune.notes.filter(note => note.is_pinned) }
+
+pub fn Song.is_pinned_at(self, slot: Int) -> Bool {
+  @tune.notes.any(note => note.is_pinned and note.covers(slot))
+}
+
+// Each pinned note is still there, with its pitch, its place, its length and its pin.
+pub spec fn keeps_pins(before: Song, after: Song) -> Bool {
+  every note in before.tune.notes {
+    if note.is_pinned { after.tune.notes.has(note) }
+  }
+}
+
+pub fn Song.redrawn(self, drawn: Line) -> Song? {
+  claim if result is some(after) { keeps_pins(self, after) }
+  claim if result is some(after) { after.tune.limits == @tune.limits and after.style == @style }
+
+  claim if result is some(after) {
+    every slot in 0..slot_count { @is_pinned_at(slot) or after.tune.line[slot] == drawn[slot] }
+  }
+
+  line = @around_pins(drawn)
+  if line == @tune.line { return self }
+  kept = @tune.notes.filter(note => note.is_pinned or is_same_around(note, @tune.line, line))
+  Song { tune: try compose(@tune.limits, line, @style, kept), style: @style }
+}
+
+// A pin holds the line beneath it too. Otherwise a new line could rise where two pins fall.
+pub fn Song.around_pins(self, drawn: Line) -> Line {
+  claim every slot in 0..slot_count {
+    result[slot] == if @is_pinned_at(slot) { @tune.line[slot] } else { drawn[slot] }
+  }
+
+  var line = drawn
+  for slot in 0..slot_count {
+    if @is_pinned_at(slot) { line[slot] = @tune.line[slot] }
+  }
+
+  line
+}
+
+fn is_same_around(note: Note, before: Line, after: Line) -> Bool {
+  (from, to) = (max(note.start - 1, 0), min(note.end() + 1, slot_count))
+  before[from..to] == after[from..to]
+}
+
+pub fn Song.with_style(self, style: Style) -> Song? {
+  claim if result is some(after) { keeps_pins(self, after) }
+  claim if result is some(after) {
+    after.tune.limits == @tune.limits and after.tune.line == @tune.line
+  }
+
+  if style == @style { return self }
+  Song { tune: try compose(@tune.limits, @tune.line, style, @pins()), style }
+}
+
+pub fn Song.with_limits(self, limits: Limits) -> Song? {
+  claim if result is some(after) { keeps_pins(self, after) }
+  claim if result is some(after) {
+    after.tune.limits == limits and after.tune.line == @tune.line
+  }
+
+  if limits == @tune.limits { return self }
+  Song { tune: try compose(limits, @tune.line, @style, @pins()), style: @style }
+}
+
+// Pins or frees each note that sounds in any slot from `first` to `last`.
+pub fn Song.with_pins(self, first: Int, last: Int, is_pinned: Bool) -> Song {
+  notes = @tune.notes.map(note => {
+    if note.start <= last and first < note.end() { Note { ..note, is_pinned } } else { note }
+  })
+
+  tune = Tune.checked(@tune.limits, @tune.line, notes) else panic("no rule depends on a pin")
+  Song { tune, style: @style }
+}

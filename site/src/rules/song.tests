@@ -1,0 +1,71 @@
+import ./line { Height, Slot, empty_line }
+import ./pitch { pitch_name }
+
+const octave = Limits { low: 14, high: 21, leap: :step }
+
+fn line_of(heights: [Height?]) -> Line {
+  var drawn = empty_line
+  for slot, height in heights { drawn[slot] = height }
+  drawn
+}
+
+fn song_of(drawn: Line, within: Limits = octave) -> Song {
+  Song.blank().with_limits(within)?.redrawn(drawn) else panic("refused with nothing pinned")
+}
+
+fn names(song: Song) -> Text { song.tune.notes.map(it => pitch_name(it.pitch)).join(" ") }
+
+fn scale() -> Song { song_of(line_of([0, 143, 286, 429, 571, 714, 857, 1000])) }
+
+fn scale_with_pinned_ends() -> Song { scale().with_pins(0, 0, true).with_pins(7, 7, true) }
+
+expect names(scale()) == "C4 D4 E4 F4 G4 A4 B4 C5"
+
+test "with nothing pinned, any line can be sung" (drawn: Line, within: Limits, manner: Style) {
+  set_time_limit(120s)
+  expect song_of(drawn, within: within).with_style(manner)?.tune.line == drawn
+}
+
+test "pins never stand in the way of a new style" (drawn: Line, pinned: [Slot; 6], manner: Style) {
+  set_time_limit(120s)
+  var song = song_of(drawn)
+  for slot in pinned { song = song.with_pins(slot, slot, true) }
+  expect song.with_style(manner)?.pins() == song.pins()
+}
+
+test "a line that can't join two pins is refused" {
+  expect scale_with_pinned_ends().redrawn(empty_line) is none
+  expect scale_with_pinned_ends().redrawn(line_of([1000, 857, 714, 571, 429, 286, 143, 0])) is none
+}
+
+test "a range that leaves out a pin is refused" {
+  expect scale().with_pins(7, 7, true).with_limits(Limits { ..octave, high: 20 }) is none
+  expect scale().with_pins(6, 6, true).with_limits(Limits { ..octave, high: 20 }) is not none
+}
+
+test "a bar takes extra notes if that's the only way to reach a pin" {
+  gentle = line_of([0, 501, 502, 503, 504, 505, 506, 0, none, none, none, none, 990, 990, 990, 990])
+  after = scale_with_pinned_ends().redrawn(gentle) else panic("refused")
+  expect names(after) == "C4 D4 E4 F4 G4 A4 B4 C5 B4"
+  expect after.tune.notes.last()?.length == :half
+}
+
+test "redrawing a stretch leaves the rest of the tune alone" {
+  var drawn = empty_line
+  for slot in 0..slot_count { drawn[slot] = 200 + 70 * (slot % 16 - 8).abs() }
+  before = song_of(drawn, within: Limits { ..octave, leap: :octave })
+  drawn[26..38].fill(900)
+  after = before.redrawn(drawn) else panic("refused")
+  expect after.tune.notes != before.tune.notes
+  for kept in before.tune.notes.filter(it => it.end() <= 24 or it.start >= 40) {
+    expect after.tune.notes.has(kept)
+  }
+}
+
+test "a climb across the whole sky is held to one leap, unless the repeat is let off" {
+  var climb = empty_line
+  for slot in 0..slot_count { climb[slot] = slot * 1000 / 63 }
+  covers_repeat = each(true, false)
+  notes = song_of(climb, within: Limits { ..octave, leap: :third, covers_repeat }).tune.notes
+  expect notes[notes.size - 1].pitch - notes[0].pitch == if covers_repeat { 2 } else { 7 }
+}

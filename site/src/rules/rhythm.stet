@@ -7,7 +7,7 @@ import ./variation { Variation, whim }
 // The more that a note costs, the more the line has to move to earn one.
 pub table Pace | label: Str | note_cost: Int | usual_longest: Int {
   calm         | "Calm"     | 190            | 8
-  flowing      | "Flowing"  | 75             | 4
+  flowing      | "Flowing"  | 90             | 4
   lively       | "Lively"   | 28             | 2
 }
 
@@ -88,15 +88,14 @@ fn drift(line: Line, span: Span) -> Int {
 }
 
 // How strongly the line asks for a new note here. Any corner counts, and a crest or a dip counts
-// by how far it stands out, so that a shaky hand doesn't make notes.
+// by how steeply it's reached, so that a shaky hand doesn't make notes.
 fn bend(line: Line, slot: Slot) -> Int {
   (some(before), some(here), some(after)) =
     (height_at(line, slot - 1), line[slot], height_at(line, slot + 1)) else return 0
 
   corner = min((2 * here - before - after).abs() / 2, 60)
-  if here == before or (here - before) * (after - here) > 0 { return corner }
-  surroundings = (height_at(line, slot - 2) else before) + (height_at(line, slot + 2) else after)
-  corner + (2 * (2 * here - surroundings).abs() - 30).clamp(0, 160)
+  is_turning = (here - before) * (after - here) <= 0
+  corner + if is_turning { (2 * (here - before).abs() - 30).clamp(0, 160) } else { 0 }
 }
 
 // A note is harder to sing if it's held over a stronger beat than it began on.

@@ -1,0 +1,29 @@
+// Where time and pitch are in the picture. The scenery, the sky and the staff share one width, so
+// a note is at the same place in each.
+import ../rules/limits { Limits }
+import ../rules/line { max_height, slots_per_bar }
+
+pub const scene_width = 1360.0
+pub const scene_height = 470.0
+pub const sky_height = 364.0
+pub const slot_width = 20.0
+pub const bar_width = slot_width * F64(slots_per_bar)
+
+const left_margin = 60.0
+const highest_y = 48.0
+const lowest_y = 338.0
+
+pub fn left_of(slot: Int) -> F64 { left_margin + F64(slot) * slot_width }
+
+pub fn middle_of(slot: Int) -> F64 { left_of(slot) + slot_width / 2.0 }
+
+pub fn left_of_bar(bar: Int) -> F64 { left_of(bar * slots_per_bar) }
+
+pub fn y_of_height(height: Int) -> F64 {
+  lowest_y - (lowest_y - highest_y) * F64(height) / F64(max_height)
+}
+
+pub fn y_of_pitch(pitch: Int, limits: Limits) -> F64 {
+  if limits.low == limits.high { return y_of_height(max_height / 2) }
+  y_of_height(max_height * (pitch - limits.low) / (limits.high - limits.low))
+}

@@ -1,0 +1,14 @@
+#sky { position: absolute; inset: 0 0 auto; width: 100%; user-select: none; }
+text { text-anchor: middle; dominant-baseline: central; font-size: 12px; font-weight: 700; }
+
+.guides text { fill: var(--sky-ink); font-weight: 500; }
+.guides path { stroke: var(--sky-ink); }
+.bar-line { opacity: 0.1; }
+.lane { opacity: 0.3; stroke-width: 1.8; stroke-dasharray: 0 10; stroke-linecap: round; }
+
+.flight { fill: none; stroke: var(--trail); stroke-width: 3.5; stroke-linecap: round; }
+
+.bead { --bead: #fffdf6; }
+.bead .tail { fill: var(--bead); opacity: 0.7; }
+.bead .head { fill: var(--bead); stroke: var(--trail); stroke-width: 1.5; }
+.bead text { fill: #22304a; }

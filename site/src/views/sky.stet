@@ -1,0 +1,57 @@
+// The part of the picture that's drawn on: the line, and the notes that it became.
+import ../rules/limits { Limits }
+import ../rules/line { bar_count }
+import ../rules/note { Note }
+import ../rules/pitch { letter, pitch_name }
+import ../rules/song { Song }
+import ../rules/style { Chords }
+import ./course { Course }
+import ./layout { left_of, left_of_bar, middle_of, scene_width, sky_height, y_of_pitch }
+
+pub view Sky(song: Song) {
+  live course = Course(song.tune.line)
+
+  <svg id="sky" viewBox="0 0 {scene_width} {sky_height}" role="img" aria-label="Sky">
+    <Guides limits={song.tune.limits} chords={song.style.chords}/>
+    <path class="flight" d={@course.path()}/>
+    for note in song.tune.notes { <Bead note={note} limits={song.tune.limits}/> }
+  </svg>
+}
+
+// The range's notes down the side, and dotted lanes above each hill where its chord's notes lie.
+view Guides(limits: Limits, chords: Chords) {
+  <g class="guides" aria-hidden="true">
+    for bar in 0..=bar_count {
+      <path class="bar-line" d="M{left_of_bar(bar)} 24V{sky_height}"/>
+    }
+    for pitch in limits.pitches() {
+      y = y_of_pitch(pitch, limits)
+      if limits.high - limits.low < 18 or (pitch - limits.low) % 2 == 0 {
+        <text x="32" y={y}>{pitch_name(pitch)}</text>
+      }
+      for bar, chord in chords key bar {
+        if chord.has(pitch) {
+          <path class="lane" d="M{left_of_bar(bar) + 10.0} {y}H{left_of_bar(bar + 1) - 5.0}"/>
+        }
+      }
+    }
+  </g>
+}
+
+// A note's head is where it begins, and its tail shows how long it's held.
+view Bead(note: Note, limits: Limits) {
+  <g
+    class="bead"
+    transform="translate({middle_of(note.start)} {y_of_pitch(note.pitch, limits).to_fixed(0)})"
+  >
+    <rect
+      class="tail"
+      y="-4.5"
+      width={left_of(note.end()) - middle_of(note.start) - 2.0}
+      height="9"
+      rx="4.5"
+    />
+    <circle class="head" r="10"/>
+    <text>{letter(note.pitch)}</text>
+  </g>
+}

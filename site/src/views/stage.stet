@@ -1,0 +1,15 @@
+// The whole picture. On a narrow screen it scrolls sideways.
+import ../rules/song { Song }
+import ./scenery { Scenery }
+import ./sky { Sky }
+
+pub view Stage(song: Song) {
+  <div id="stage" class="landscape-{song.style.landscape.name}">
+    <div class="panorama">
+      <div class="scene">
+        <Scenery style={song.style}/>
+        <Sky song={song}/>
+      </div>
+    </div>
+  </div>
+}

@@ -2,6 +2,7 @@
 // a note is at the same place in each.
 import ../rules/limits { Limits }
 import ../rules/line { max_height, slots_per_bar }
+import ../rules/stroke { Point, last_tick, ticks_per_slot }
 
 pub const scene_width = 1360.0
 pub const scene_height = 470.0
@@ -26,4 +27,15 @@ pub fn y_of_height(height: Int) -> F64 {
 pub fn y_of_pitch(pitch: Int, limits: Limits) -> F64 {
   if limits.low == limits.high { return y_of_height(max_height / 2) }
   y_of_height(max_height * (pitch - limits.low) / (limits.high - limits.low))
+}
+
+// A pointer that's dragged out of the sky stays at its edge.
+pub fn point_under(event: PointerEvent) -> Point {
+  scale = scene_width / event.width
+  slots = (event.x * scale - left_margin) / slot_width
+  share = (lowest_y - event.y * scale) / (lowest_y - highest_y)
+  Point {
+    tick: (slots * F64(ticks_per_slot)).round().to_int_clamped(0, last_tick),
+    height: (share * F64(max_height)).round().to_int_clamped(0, max_height),
+  }
 }

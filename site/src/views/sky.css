@@ -1,4 +1,15 @@
-#sky { position: absolute; inset: 0 0 auto; width: 100%; user-select: none; }
+#sky {
+  position: absolute;
+  inset: 0 0 auto;
+  width: 100%;
+  cursor: crosshair;
+  touch-action: none;
+  -webkit-user-select: none;
+  user-select: none;
+}
+
+/* Notes come and go beneath the pen, so only the sky itself listens to it. */
+#sky * { pointer-events: none; }
 text { text-anchor: middle; dominant-baseline: central; font-size: 12px; font-weight: 700; }
 
 .guides text { fill: var(--sky-ink); font-weight: 500; }

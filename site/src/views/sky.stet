@@ -5,13 +5,25 @@ import ../rules/note { Note }
 import ../rules/pitch { letter, pitch_name }
 import ../rules/song { Song }
 import ../rules/style { Chords }
+import ../state/pen
 import ./course { Course }
-import ./layout { left_of, left_of_bar, middle_of, scene_width, sky_height, y_of_pitch }
+import ./layout {
+  left_of, left_of_bar, middle_of, point_under, scene_width, sky_height, y_of_pitch,
+}
 
 pub view Sky(song: Song) {
   live course = Course(song.tune.line)
 
-  <svg id="sky" viewBox="0 0 {scene_width} {sky_height}" role="img" aria-label="Sky">
+  <svg
+    id="sky"
+    viewBox="0 0 {scene_width} {sky_height}"
+    role="img"
+    aria-label="Sky"
+    on.pointerdown={if event.button == 0 { pen.press(event.id, point_under(event)) }}
+    on.pointermove={pen.move(event.id, point_under(event))}
+    on.pointerup={pen.lift(event.id)}
+    on.pointercancel={pen.lose(event.id)}
+  >
     <Guides limits={song.tune.limits} chords={song.style.chords}/>
     <path class="flight" d={@course.path()}/>
     for note in song.tune.notes { <Bead note={note} limits={song.tune.limits}/> }

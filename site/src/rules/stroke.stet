@@ -1,0 +1,66 @@
+// One press and drag of the pen, and what it does to a song.
+import ./line { Height, Line, Slot, max_height, slot_count }
+import ./song { Song }
+
+pub const ticks_per_slot = 100
+pub const last_tick = slot_count * ticks_per_slot - 1
+
+pub type Tick = Int where 0 <= it <= last_tick
+pub data Point { tick: Tick, height: Height }
+
+pub fn Point.slot(self) -> Slot { @tick / ticks_per_slot }
+
+pub fn middle_tick(slot: Slot) -> Tick { slot * ticks_per_slot + ticks_per_slot / 2 }
+
+pub type Stroke {
+  pub readonly from: Point,
+  pub readonly to: Point,
+  // The pen's height when it last passed the middle of each slot.
+  trail: [Height; slot_count],
+}
+
+pub fn Stroke.new(from: Point) -> Stroke {
+  Stroke { from, to: from, trail: [from.height; slot_count] }
+}
+
+// A quick hand skips slots between two events, so those are filled in along a straight line.
+pub fn Stroke.move_to(edit self, next: Point) {
+  (left, right) = if @to.tick < next.tick { (@to, next) } else { (next, @to) }
+  for slot in left.slot()..=right.slot() {
+    (along, across) = (middle_tick(slot) - left.tick, right.tick - left.tick)
+    if across > 0 and 0 <= along <= across {
+      @trail[slot] = left.height + (right.height - left.height) * along / across
+    }
+  }
+
+  @to = next
+}
+
+// A stroke covers the slots from its start to the pen, so doubling back takes back what was drawn.
+pub fn Stroke.first_slot(self) -> Slot { min(@from.slot(), @to.slot()) }
+pub fn Stroke.last_slot(self) -> Slot { max(@from.slot(), @to.slot()) }
+
+// The song as it would be if the pen were lifted now, or none if its pins don't allow that.
+pub fn Stroke.applied_to(self, song: Song) -> Song? { song.redrawn(@drawn_over(song.tune.line)) }
+
+fn Stroke.drawn_over(self, before: Line) -> Line {
+  // Lifting the pen leaves a breath, and nothing outside the stroke changes.
+  claim if @from.slot() != @to.slot() { result[@to.slot()] is none }
+  claim every slot in 0..slot_count {
+    @first_slot() <= slot <= @last_slot() or result[slot] == before[slot]
+  }
+
+  (start, end) = (@from.slot(), @to.slot())
+  if start == end { return before }
+  var line = before
+  for slot in @first_slot()..=@last_slot() { line[slot] = @trail[slot] }
+  line[end] = none
+
+  // The pen often comes down just where it was lifted, which mustn't fill in that breath.
+  behind = if start < end { start - 1 } else { start + 1 }
+  if before[start] is none and 0 <= behind < slot_count and before[behind] is not none {
+    line[start] = none
+  }
+
+  line
+}

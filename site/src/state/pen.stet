@@ -1,0 +1,48 @@
+// The stroke that's under way. It changes nothing until the pen is lifted.
+import ../rules/stroke { Point, Stroke }
+import ./studio
+
+pub var under_way: Stroke? = none
+
+// Which pointer holds the pen, so that a second finger or a palm can't snatch it.
+var holder = 0
+
+live outcome = if @under_way is some(it) {
+  it.applied_to(studio.current)
+} else {
+  some(studio.current)
+}
+
+// The song with the stroke so far, which is what's shown and played.
+pub live preview = @outcome else studio.current
+
+pub fn press(pointer: Int, at: Point) {
+  if @under_way is not none and pointer != @holder { return }
+  @under_way = Stroke(at)
+  @holder = pointer
+}
+
+pub fn move(pointer: Int, to: Point) {
+  if pointer == @holder and edit @under_way is some(it) { it.move_to(to) }
+}
+
+pub fn lift(pointer: Int) {
+  if pointer != @holder or @under_way is none { return }
+  next = @outcome
+  @under_way = none
+  studio.change(next)
+}
+
+pub fn lose(pointer: Int) {
+  if pointer == @holder { cancel() }
+}
+
+pub fn cancel() { @under_way = none }
+
+// A button that's let go in another window is never reported.
+task cancel_on_leaving {
+  loop {
+    await Window.wait_for(["blur"])
+    cancel()
+  }
+}

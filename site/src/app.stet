@@ -1,5 +1,8 @@
+import widgets/toasts
+import widgets/tooltips
 import ./state/pen
 import ./views/stage { Stage }
+import ./views/toolbar { Toolbar }
 
 view Page() {
   <main on.keydown.escape={pen.cancel()}>
@@ -9,6 +12,9 @@ view Page() {
         <p>"Draw a flight over the hills, and hear it sung."</p>
       </hgroup>
     </header>
+    <Toolbar/>
     <Stage song={pen.preview}/>
+    <toasts.ToastList/>
+    <tooltips.Tooltips/>
   </main>
 }

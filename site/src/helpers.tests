@@ -30,3 +30,12 @@ pub fn drag_through(tab: BrowserTab, places: [(Int, Str)]) {
 pub const opening_melody = "CEFGAGED" + "EGABCBAGA" + "GACDECBA" + "BAGFEDC"
 
 pub fn melody(tab: BrowserTab) -> Text { tab.texts(css(".bead")).join("") }
+
+pub fn pinned(tab: BrowserTab) -> Text { tab.texts(css(".bead.pinned")).join("") }
+
+// Sweeps the Pin tool from one slot to another, and picks up the pen again.
+pub fn pin(tab: BrowserTab, from: Int, to: Int) {
+  tab.click("Pin")
+  drag_through(tab, [(from, "C4"), (to, "C4")])
+  tab.click("Draw")
+}

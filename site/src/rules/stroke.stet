@@ -1,6 +1,7 @@
 // One press and drag of the pen, and what it does to a song.
 import ./line { Height, Line, Slot, max_height, slot_count }
-import ./song { Song }
+import ./song { Song, keeps_pins }
+import ./tune { Tune }
 
 pub const ticks_per_slot = 100
 pub const last_tick = slot_count * ticks_per_slot - 1
@@ -12,15 +13,23 @@ pub fn Point.slot(self) -> Slot { @tick / ticks_per_slot }
 
 pub fn middle_tick(slot: Slot) -> Tick { slot * ticks_per_slot + ticks_per_slot / 2 }
 
+pub table Tool | label: Str {
+  draw         | "Draw"
+  bend         | "Bend"
+  pin          | "Pin"
+  erase        | "Erase"
+}
+
 pub type Stroke {
+  tool: Tool,
   pub readonly from: Point,
   pub readonly to: Point,
   // The pen's height when it last passed the middle of each slot.
   trail: [Height; slot_count],
 }
 
-pub fn Stroke.new(from: Point) -> Stroke {
-  Stroke { from, to: from, trail: [from.height; slot_count] }
+pub fn Stroke.new(tool: Tool, from: Point) -> Stroke {
+  Stroke { tool, from, to: from, trail: [from.height; slot_count] }
 }
 
 // A quick hand skips slots between two events, so those are filled in along a straight line.
@@ -41,7 +50,43 @@ pub fn Stroke.first_slot(self) -> Slot { min(@from.slot(), @to.slot()) }
 pub fn Stroke.last_slot(self) -> Slot { max(@from.slot(), @to.slot()) }
 
 // The song as it would be if the pen were lifted now, or none if its pins don't allow that.
-pub fn Stroke.applied_to(self, song: Song) -> Song? { song.redrawn(@drawn_over(song.tune.line)) }
+pub fn Stroke.applied_to(self, song: Song) -> Song? {
+  claim if @tool != :pin and result is some(after) { keeps_pins(song, after) }
+
+  if @tool != :pin { return song.redrawn(@line_for(song)) }
+  song.with_pins(@first_slot(), @last_slot(), not song.is_pinned_at(@from.slot()))
+}
+
+pub fn Stroke.line_for(self, song: Song) -> Line {
+  match @tool {
+    :draw => @drawn_over(song.tune.line)
+    :bend => @bent(song.tune)
+    :erase => @erased_from(song.tune.line)
+    :pin => song.tune.line
+  }
+}
+
+fn Stroke.erased_from(self, before: Line) -> Line {
+  var line = before
+  line[@first_slot()..@last_slot() + 1].fill(none)
+  line
+}
+
+// The line moves all the way beneath the note that's held, and by these percentages beside it.
+const bend_shares = [100, 65, 30, 10]
+
+fn Stroke.bent(self, tune: Tune) -> Line {
+  note = tune.note_at(@from.slot()) else return tune.line
+  var line = tune.line
+  for slot, drawn in tune.line {
+    height = drawn else continue
+    distance = max(max(note.start - slot, slot + 1 - note.end()), 0)
+    share = bend_shares.get(distance) else continue
+    line[slot] = (height + (@to.height - @from.height) * share / 100).clamp(0, max_height)
+  }
+
+  line
+}
 
 fn Stroke.drawn_over(self, before: Line) -> Line {
   // Lifting the pen leaves a breath, and nothing outside the stroke changes.

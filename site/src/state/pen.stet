@@ -1,7 +1,8 @@
 // The stroke that's under way. It changes nothing until the pen is lifted.
-import ../rules/stroke { Point, Stroke }
+import ../rules/stroke { Point, Stroke, Tool }
 import ./studio
 
+pub var tool = Tool.draw
 pub var under_way: Stroke? = none
 
 // Which pointer holds the pen, so that a second finger or a palm can't snatch it.
@@ -16,9 +17,13 @@ live outcome = if @under_way is some(it) {
 // The song with the stroke so far, which is what's shown and played.
 pub live preview = @outcome else studio.current
 
+pub live is_blocked = @outcome is none
+
+pub fn choose(next: Tool) { @tool = next }
+
 pub fn press(pointer: Int, at: Point) {
   if @under_way is not none and pointer != @holder { return }
-  @under_way = Stroke(at)
+  @under_way = Stroke(@tool, at)
   @holder = pointer
 }
 

@@ -23,3 +23,19 @@ text { text-anchor: middle; dominant-baseline: central; font-size: 12px; font-we
 .bead .tail { fill: var(--bead); opacity: 0.7; }
 .bead .head { fill: var(--bead); stroke: var(--trail); stroke-width: 1.5; }
 .bead text { fill: #22304a; }
+.bead.pinned { --bead: #ffd45e; }
+.needle { stroke: var(--sky-ink); stroke-width: 1.5; }
+.knob { fill: #e5402a; stroke: white; }
+.held { fill: #ffd45e; opacity: 0.2; shape-rendering: crispEdges; }
+
+.sweep { fill: white; opacity: 0.16; }
+.sweep.blocked { fill: #ff3b24; opacity: 0.22; }
+.flight.blocked { stroke: #e5402a; stroke-dasharray: 2 8; }
+
+.invitation { fill: var(--sky-ink); }
+.invitation text { text-anchor: start; font: italic 26px var(--font-heading); }
+.invitation path { fill: none; stroke: var(--sky-ink); stroke-width: 3; stroke-dasharray: 8 10; opacity: 0.3; }
+
+#sky.tool-bend { cursor: ns-resize; }
+#sky.tool-pin { cursor: pointer; }
+#sky.tool-erase { cursor: cell; }

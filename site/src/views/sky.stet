@@ -16,6 +16,7 @@ pub view Sky(song: Song) {
 
   <svg
     id="sky"
+    class="tool-{pen.tool.name}"
     viewBox="0 0 {scene_width} {sky_height}"
     role="img"
     aria-label="Sky"
@@ -25,9 +26,34 @@ pub view Sky(song: Song) {
     on.pointercancel={pen.lose(event.id)}
   >
     <Guides limits={song.tune.limits} chords={song.style.chords}/>
+    for pin in song.pins() { <Band class="held" from={pin.start} to={pin.end()}/> }
+    if pen.under_way is some(stroke) {
+      <Band
+        class="sweep"
+        class.blocked={pen.is_blocked}
+        from={stroke.first_slot()}
+        to={stroke.last_slot() + 1}
+      />
+      if pen.is_blocked {
+        <path class="flight blocked" d={Course(song.around_pins(stroke.line_for(song))).path()}/>
+      }
+    } else if song.tune.notes.is_empty() {
+      <Invitation/>
+    }
     <path class="flight" d={@course.path()}/>
     for note in song.tune.notes { <Bead note={note} limits={song.tune.limits}/> }
   </svg>
+}
+
+view Band(from: Int, to: Int, ...rect) {
+  <rect x={left_of(from)} width={left_of(to) - left_of(from)} height={sky_height} .../>
+}
+
+view Invitation() {
+  <g class="invitation">
+    <text x="76" y="112">"Draw a flight across the sky"</text>
+    <path d="M76 270C170 270 190 150 270 150S380 250 460 240S600 110 690 130"/>
+  </g>
 }
 
 // The range's notes down the side, and dotted lanes above each hill where its chord's notes lie.
@@ -54,6 +80,7 @@ view Guides(limits: Limits, chords: Chords) {
 view Bead(note: Note, limits: Limits) {
   <g
     class="bead"
+    class.pinned={note.is_pinned}
     transform="translate({middle_of(note.start)} {y_of_pitch(note.pitch, limits).to_fixed(0)})"
   >
     <rect
@@ -63,6 +90,10 @@ view Bead(note: Note, limits: Limits) {
       height="9"
       rx="4.5"
     />
+    if note.is_pinned {
+      <path class="needle" d="M0 0L-7-19"/>
+      <circle class="knob" cx="-7" cy="-19" r="4.5"/>
+    }
     <circle class="head" r="10"/>
     <text>{letter(note.pitch)}</text>
   </g>

@@ -1,0 +1,73 @@
+import test_tabs { BrowserTab, css, open_tab }
+import ./helpers { drag_through, melody, opening_melody, pin, pinned, press_through }
+
+with test_tabs
+
+// Pins the low C that opens the tune and the high C of bar 3, which are an octave apart.
+fn with_distant_pins() -> BrowserTab {
+  tab = open_tab("/")
+  pin(tab, 0, 0)
+  pin(tab, 20, 20)
+  tab
+}
+
+test "drawing over pinned notes leaves them as they were" {
+  tab = open_tab("/")
+  pin(tab, 5, 8)
+  expect pinned(tab) == "GAG"
+  drag_through(tab, [(0, "C4"), (15, "C4")])
+  expect pinned(tab) == "GAG" and melody(tab).starts_with("CGAG")
+  expect tab.count(css(`.pinned[transform="translate(190 154)"] .tail[width="28"]`)) == 1
+}
+
+test "a sweep that starts on a pin frees notes, and so does Unpin" {
+  tab = open_tab("/")
+  pin(tab, 0, 14)
+  pin(tab, 6, 0)
+  expect pinned(tab) == "GED"
+  tab.click("Unpin 3")
+  expect pinned(tab) == "" and melody(tab) == opening_melody
+}
+
+test "Clear leaves only the pinned notes" {
+  tab = open_tab("/")
+  pin(tab, 36, 36)
+  tab.click("Clear")
+  expect melody(tab) == "E" and tab.is_disabled("Clear")
+}
+
+test "erasing leaves a rest, and bending moves a note" {
+  tab = open_tab("/")
+  tab.click("Erase")
+  drag_through(tab, [(0, "C4"), (55, "C4")])
+  expect melody(tab) == "C"
+  tab.click("Bend")
+  drag_through(tab, [(60, "C4"), (60, "C5")])
+  expect tab.attribute(css(".bead"), "transform") == "translate(1190 101)"
+}
+
+test "a stroke that would strand two pins is flagged, refused and explained" {
+  tab = with_distant_pins()
+  tab.click("Erase")
+  press_through(tab, [(0, "C4"), (24, "C4")])
+  expect tab.count(css(".sweep.blocked")) == 1
+  tab.pointer_up()
+  expect melody(tab) == opening_melody
+  expect tab.has_text(css(".toast"), "leaps a fifth at most")
+}
+
+test "Undo and Redo go a stroke at a time, and skip a tap that did nothing" {
+  tab = open_tab("/")
+  drag_through(tab, [(3, "C5")])
+  expect tab.is_disabled("Undo")
+  tab.click("Clear")
+  expect tab.has_text(css("#sky"), "Draw a flight across the sky")
+  drag_through(tab, [(0, "E4"), (4, "E4")])
+  expect melody(tab) == "E" and not tab.has_text(css("#sky"), "Draw a flight across the sky")
+  tab.click("Undo")
+  tab.click("Undo")
+  expect melody(tab) == opening_melody and tab.is_disabled("Undo")
+  tab.click("Redo")
+  tab.click("Redo")
+  expect melody(tab) == "E" and tab.is_disabled("Redo")
+}

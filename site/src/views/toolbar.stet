@@ -1,0 +1,66 @@
+import icons { Icon }
+import ../rules/stroke { Tool }
+import ../state/pen
+import ../state/studio
+
+pub view Toolbar() {
+  live pin_count = studio.current.pins().size
+
+  <div class="toolbar">
+    <div class="segmented tools" role="group" aria-label="Tool">
+      for tool in Tool.all {
+        <button aria-pressed={pen.tool == tool} on.click={pen.choose(tool)}>
+          <Icon name={icon_of(tool)}/>{tool.label}
+        </button>
+      }
+    </div>
+    <p class="hint">{hint(pen.tool)}</p>
+    <div class="actions">
+      if @pin_count > 0 {
+        <button class="ghost" on.click={studio.unpin_all()}>
+          <Icon name={icons.pin_off}/>"Unpin {@pin_count}"
+        </button>
+      }
+      <button
+        class="ghost"
+        data-tip="Erase everything that isn't pinned"
+        disabled={studio.current.tune.notes.size == @pin_count}
+        on.click={studio.clear()}
+      >
+        <Icon name={icons.wind}/>"Clear"
+      </button>
+      <button
+        class="ghost icon"
+        aria-label="Undo"
+        data-tip="Undo"
+        disabled={not studio.can_undo}
+        on.click={studio.step_back()}
+      >
+        <Icon name={icons.undo_2}/>
+      </button>
+      <button
+        class="ghost icon"
+        aria-label="Redo"
+        data-tip="Redo"
+        disabled={not studio.can_redo}
+        on.click={studio.step_forward()}
+      >
+        <Icon name={icons.redo_2}/>
+      </button>
+    </div>
+  </div>
+}
+
+table icon_of(tool: Tool) -> icons.Drawing {
+  :draw  => icons.pencil
+  :bend  => icons.move_vertical
+  :pin   => icons.pin
+  :erase => icons.eraser
+}
+
+table hint(tool: Tool) -> Str {
+  :draw  => "Drag across the sky to draw. Lift the pen for a breath."
+  :bend  => "Pull a note up or down, and the line bends with it."
+  :pin   => "Tap or sweep notes to keep them. Do it again to free them."
+  :erase => "Tap or sweep the line to leave a rest."
+}

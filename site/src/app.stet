@@ -1,6 +1,7 @@
 import widgets/toasts
 import widgets/tooltips
 import ./state/pen
+import ./views/settings { Settings }
 import ./views/stage { Stage }
 import ./views/toolbar { Toolbar }
 
@@ -14,6 +15,7 @@ view Page() {
     </header>
     <Toolbar/>
     <Stage song={pen.preview}/>
+    <Settings/>
     <toasts.ToastList/>
     <tooltips.Tooltips/>
   </main>

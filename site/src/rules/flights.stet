@@ -1,5 +1,6 @@
 // Ready-made flights.
-import ./line { Height, Line, Slot, empty_line }
+import random
+import ./line { Height, Line, Slot, empty_line, max_height }
 import ./song { Song }
 
 // The places that one phrase passes through, from left to right.
@@ -41,4 +42,37 @@ fn rounded(line: Line) -> Line {
   }
 
   smooth
+}
+
+// Four phrases in the form of many folk songs: the third repeats the first, and the last comes
+// down to land.
+pub fn random_flight(seed: u64) -> Line {
+  var dice = random.new(seed)
+  var shapes = List<List<Int>>(), height = 200 + dice.below(300)
+  for _ in 0..3 {
+    var shape = List<Int>()
+    for _ in 0..5 {
+      shape.push(height)
+      swoop = 90 + dice.below(200)
+      height += if dice.below(max_height) > height { swoop } else { -swoop }
+      height = height.clamp(50, 950)
+    }
+
+    shapes.push(shape)
+  }
+
+  landing = List.filled_by(5, i => (shapes[2][i] * (5 - i) + 150 * i) / 5)
+  form = [shapes[0], shapes[1], shapes[0], landing]
+  line_through(List.filled_by(4, i => two_bar_phrase(16 * i, form[i])))
+}
+
+// The last height is held, for a long note to end on.
+fn two_bar_phrase(start: Int, heights: [Int]) -> Waypoints {
+  offsets = [0, 4, 6, 8, 12, 14]
+  List.filled_by(offsets.size, i => (Slot(start + offsets[i]), Height(heights[min(i, 4)])))
+}
+
+test "a random flight fills all eight bars, in four phrases" (seed: u64) {
+  flight = random_flight(seed)
+  for slot, height in flight { expect (height is none) == (slot % 16 == 15) }
 }

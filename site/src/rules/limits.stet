@@ -25,3 +25,18 @@ pub data Limits {
 pub fn Limits.pitches(self) -> List<Pitch> {
   List.filled_by(@high - @low + 1, i => Pitch(@low + i))
 }
+
+// Each voice's comfortable notes, which stop short of a trained singer's.
+pub table Voice | label: Str | low: Pitch | high: Pitch {
+  child         | "Child"    | 14         | 22
+  soprano       | "Soprano"  | 14         | 26
+  mezzo         | "Mezzo"    | 12         | 23
+  alto          | "Alto"     | 10         | 21
+  tenor         | "Tenor"    | 7          | 18
+  baritone      | "Baritone" | 5          | 16
+  bass          | "Bass"     | 3          | 14
+}
+
+pub fn Limits.voice(self) -> Voice? {
+  Voice.all.first_where(it => it.low == @low and it.high == @high)
+}

@@ -1,8 +1,10 @@
 // Tunes use only a piano's white keys, so that anyone can pick one out, and so that a pinned note
 // still belongs when the chords change.
 
+pub const highest_pitch = 28
+
 // A white key, counted up from C2 to C6.
-pub type Pitch = Int where 0 <= it <= 28
+pub type Pitch = Int where 0 <= it <= highest_pitch
 
 pub const middle_c: Pitch = 14
 

@@ -1,17 +1,18 @@
 // A tune with its style, and the ways to change one. A change returns none if the pinned notes
 // leave no way to keep the rules.
 import ./compose { compose }
-import ./limits { Limits }
+import ./limits { Limits, Voice }
 import ./line { Line, slot_count }
 import ./note { Note }
 import ./style { Landscape, Style }
 import ./tune { Tune }
+import ./variation { next_variation }
 
 pub data Song { tune: Tune, style: Style }
 
 pub fn Song.blank() -> Song {
   Song {
-    tune: Tune.silent(Limits { low: 12, high: 23, leap: :fifth }),
+    tune: Tune.silent(Limits { low: Voice.mezzo.low, high: Voice.mezzo.high, leap: :fifth }),
     style: Style { landscape: :meadow, chords: Landscape.meadow.chords },
   }
 }
@@ -90,4 +91,17 @@ pub fn Song.with_pins(self, first: Int, last: Int, is_pinned: Bool) -> Song {
 
   tune = Tune.checked(@tune.limits, @tune.line, notes) else panic("no rule depends on a pin")
   Song { tune, style: @style }
+}
+
+// The next variation that sounds different, or none if a few tries don't find one.
+pub fn Song.varied(self) -> Song? {
+  claim if result is some(after) { keeps_pins(self, after) }
+
+  var style = @style
+  for _ in 0..30 {
+    style.variation = next_variation(style.variation)
+    if @with_style(style) is some(next) and next.tune != @tune { return next }
+  }
+
+  none
 }

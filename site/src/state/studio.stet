@@ -1,10 +1,14 @@
 // The song that's being worked on, and its history.
 import extra/undo { History }
 import widgets/toasts
-import ../rules/flights { opening_song }
-import ../rules/limits { Leap }
+import ../rules/chord { Chord }
+import ../rules/flights { opening_song, random_flight }
+import ../rules/limits { Leap, Limits }
 import ../rules/line { empty_line, slot_count }
+import ../rules/pitch { pitch_name }
+import ../rules/rhythm { Pace }
 import ../rules/song { Song }
+import ../rules/style { Landscape, Style }
 
 pub var current = opening_song()
 var history = History<Song>.new(max_steps: 200)
@@ -33,3 +37,35 @@ fn too_far_apart(leap: Leap) -> Text {
 pub fn clear() { change(@current.redrawn(empty_line)) }
 
 pub fn unpin_all() { change(@current.with_pins(0, slot_count - 1, false)) }
+
+pub fn surprise() {
+  change(@current.redrawn(random_flight(u64(Random.below(1_000_000)))))
+}
+
+fn restyle(adjust: fn(edit Style)) {
+  var next = copy @current.style
+  adjust(edit next)
+  change(@current.with_style(next))
+}
+
+pub fn set_landscape(landscape: Landscape) {
+  restyle(it => it = Style { ..it, landscape, chords: landscape.chords })
+}
+
+pub fn set_chord(bar: Int, chord: Chord) { restyle(it => it.chords[bar] = chord) }
+pub fn set_pace(pace: Pace) { restyle(it => it.pace = pace) }
+
+pub fn vary() {
+  next = @current.varied()
+    else return refuse("There's no other way to sing this. Draw more, or unpin some notes.")
+  change(next)
+}
+
+pub fn set_limits(limits: Limits) {
+  if @current.pins().first_where(it => not (limits.low <= it.pitch <= limits.high)) is some(pin) {
+    return refuse("A pinned {pitch_name(pin.pitch)} is outside that range. Unpin it first.")
+  }
+
+  next = @current.with_limits(limits) else return refuse(too_far_apart(limits.leap))
+  change(next)
+}

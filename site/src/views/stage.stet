@@ -1,6 +1,7 @@
 // The whole picture. On a narrow screen it scrolls sideways.
 import ../rules/song { Song }
 import ./scenery { Scenery }
+import ./signs { Signs }
 import ./sky { Sky }
 
 pub view Stage(song: Song) {
@@ -9,6 +10,7 @@ pub view Stage(song: Song) {
       <div class="scene">
         <Scenery style={song.style}/>
         <Sky song={song}/>
+        <Signs chords={song.style.chords}/>
       </div>
     </div>
   </div>

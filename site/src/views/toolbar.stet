@@ -21,13 +21,19 @@ pub view Toolbar() {
           <Icon name={icons.pin_off}/>"Unpin {@pin_count}"
         </button>
       }
+      <button class="ghost" data-tip="Sing the same line another way" on.click={studio.vary()}>
+        <Icon name={icons.shuffle}/>"New take"
+      </button>
+      <button class="ghost" data-tip="Let the wind draw a flight" on.click={studio.surprise()}>
+        <Icon name={icons.wind}/>"Surprise me"
+      </button>
       <button
         class="ghost"
         data-tip="Erase everything that isn't pinned"
         disabled={studio.current.tune.notes.size == @pin_count}
         on.click={studio.clear()}
       >
-        <Icon name={icons.wind}/>"Clear"
+        <Icon name={icons.trash_2}/>"Clear"
       </button>
       <button
         class="ghost icon"

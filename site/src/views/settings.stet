@@ -1,0 +1,112 @@
+import widgets/range_slider { Range, Slider }
+import ../rules/limits { Leap, Limits, Voice }
+import ../rules/pitch { highest_pitch, pitch_name }
+import ../rules/rhythm { Pace }
+import ../rules/style { Landscape, Style }
+import ../state/studio
+
+pub view Settings() {
+  <div class="settings">
+    <StyleSettings style={studio.current.style}/>
+    <LimitSettings limits={studio.current.tune.limits}/>
+  </div>
+}
+
+view StyleSettings(style: Style) {
+  <section>
+    <h2>"Landscape" <small>"Tap a hill's chord to change it"</small></h2>
+    <div class="landscapes">
+      for place in Landscape.all {
+        <button
+          class="plain postcard landscape-{place.name}"
+          aria-label={place.label}
+          aria-pressed={place == style.landscape}
+          on.click={studio.set_landscape(place)}
+        >
+          <b>{place.label}</b><span>{place.mood}</span>
+        </button>
+      }
+    </div>
+    <div class="setting">
+      <span>"Rhythm"</span>
+      <div class="segmented" role="group" aria-label="Rhythm">
+        for pace in Pace.all {
+          <button aria-pressed={pace == style.pace} on.click={studio.set_pace(pace)}>
+            {pace.label}
+          </button>
+        }
+      </div>
+    </div>
+  </section>
+}
+
+view LimitSettings(limits: Limits) {
+  fn choose_voice(name: Str) {
+    voice = Voice.from_name(name) else return
+    studio.set_limits(Limits { ..limits, low: voice.low, high: voice.high })
+  }
+
+  <section>
+    <h2>"Singer" <small>"No note goes beyond these"</small></h2>
+    <div class="pair">
+      <label class="setting">
+        "Voice"
+        <select value={limits.voice()?.name else "custom"} on.change={choose_voice(value)}>
+          for voice in Voice.all { <option value={voice.name}>{voice.label}</option> }
+          <option value="custom" disabled>"Custom"</option>
+        </select>
+      </label>
+      <label class="setting">
+        "Leaps up to"
+        <select value={limits.leap} on.change={studio.set_limits(Limits { ..limits, leap: value })}>
+          for leap in Leap.all { <option value={leap.name}>{leap.label}</option> }
+        </select>
+      </label>
+    </div>
+    <RangeSetting limits={limits}/>
+    <label>
+      <input
+        type="checkbox"
+        role="switch"
+        checked={limits.covers_repeat}
+        on.change={studio.set_limits(Limits { ..limits, covers_repeat: checked })}
+      />
+      "Limit the leap back to the start too"
+    </label>
+  </section>
+}
+
+// The tune is refitted when a thumb is let go, so that one drag is one step to undo.
+view RangeSetting(limits: Limits) {
+  var thumbs = Range { low: limits.low, high: limits.high }
+
+  fn show_actual() {
+    actual = studio.current.tune.limits
+    @thumbs = Range { low: actual.low, high: actual.high }
+  }
+
+  fn apply() {
+    studio.set_limits(Limits { ..limits, low: @thumbs.low, high: @thumbs.high })
+    show_actual()
+  }
+
+  task follow_song {
+    restart on limits
+
+    show_actual()
+  }
+
+  <div class="setting">
+    <span>"Range"</span>
+    <Slider
+      class="range"
+      aria-label="Range"
+      low_label="Lowest note"
+      high_label="Highest note"
+      max={highest_pitch}
+      value={edit @thumbs}
+      on.change={apply()}
+    />
+    <output id="range">"{pitch_name(@thumbs.low)}–{pitch_name(@thumbs.high)}"</output>
+  </div>
+}

@@ -2,6 +2,7 @@ import widgets/toasts
 import widgets/tooltips
 import ./state/pen
 import ./views/settings { Settings }
+import ./views/sharing { ShareMenu }
 import ./views/stage { Stage }
 import ./views/toolbar { Toolbar }
 
@@ -12,6 +13,7 @@ view Page() {
         <h1>"A Tune From a Glide"</h1>
         <p>"Draw a flight over the hills, and hear it sung."</p>
       </hgroup>
+      <div class="row"><ShareMenu/></div>
     </header>
     <Toolbar/>
     <Stage song={pen.preview}/>

@@ -1,0 +1,24 @@
+// A WAV file with one channel of 16-bit samples.
+pub fn encode(samples: [F32], sample_rate: u32) -> List<u8> {
+  data_size = u32(2 * samples.size)
+  var file = List<u8>()
+  file.extend("RIFF")
+  file.put_le32(36 + data_size)
+  file.extend("WAVEfmt ")
+  file.put_le32(16)  // The size of the six fields that follow.
+  file.put_le16(1)   // The samples aren't compressed.
+  file.put_le16(1)   // Channels.
+  file.put_le32(sample_rate)
+  file.put_le32(2 * sample_rate)  // Bytes a second.
+  file.put_le16(2)                // Bytes a sample.
+  file.put_le16(16)               // Bits a sample.
+  file.extend("data")
+  file.put_le32(data_size)
+  for sample in samples {
+    file.put_le16(u16.wrap((F64(sample) * 32_767.0).round().to_int_clamped(-32_767, 32_767)))
+  }
+
+  file
+}
+
+expect encode([0.0, 1.0, -2.0], 8000)[40..] == [6, 0, 0, 0, 0, 0, 0xff, 0x7f, 0x01, 0x80]

@@ -1,10 +1,13 @@
 import widgets/toasts
 import widgets/tooltips
+import ./audio/speaker { BrowserSpeaker, Speaker }
 import ./state/pen
 import ./views/settings { Settings }
 import ./views/sharing { ShareMenu }
 import ./views/stage { Stage }
 import ./views/toolbar { Toolbar }
+
+with Speaker = BrowserSpeaker {}
 
 view Page() {
   <main on.keydown.escape={pen.cancel()}>

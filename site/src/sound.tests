@@ -37,6 +37,7 @@ fn heard_at(samples: [F64], seconds: F64) -> Int? {
 test "the melody is heard in tune and on time, above its chords, and doesn't clip" {
   set_time_limit(120s)
   tab = open_tab("/")
+  tab.click(each("La la", "Flute", "Music box"))
   tab.click("Share")
   tab.click("Download the sound")
   expect becomes_true(60s, () => tab.downloads().size == 1)

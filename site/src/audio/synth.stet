@@ -93,7 +93,12 @@ fn add_vibrato(source: OscillatorNode, cents: F64, start: F64, end: F64) {
 pub fn open_air(context: BaseAudioContext) -> AudioNode {
   input = GainNode(context, gain: 0.7)
   chain([input, context.destination])
-  chain([input, ConvolverNode(context, buffer: echo(context)), GainNode(context, gain: 0.5), context.destination])
+  chain([
+    input,
+    ConvolverNode(context, buffer: echo(context)),
+    GainNode(context, gain: 0.5),
+    context.destination,
+  ])
   input
 }
 

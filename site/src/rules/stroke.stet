@@ -49,6 +49,15 @@ pub fn Stroke.move_to(edit self, next: Point) {
 pub fn Stroke.first_slot(self) -> Slot { min(@from.slot(), @to.slot()) }
 pub fn Stroke.last_slot(self) -> Slot { max(@from.slot(), @to.slot()) }
 
+// The slot whose note the pen is working on. A drawn line stops one short of the pen.
+pub fn Stroke.working_slot(self) -> Int {
+  match @tool {
+    :draw => @to.slot() - (@to.slot() - @from.slot()).clamp(-1, 1)
+    :bend => @from.slot()
+    :pin | :erase => @to.slot()
+  }
+}
+
 // The song as it would be if the pen were lifted now, or none if its pins don't allow that.
 pub fn Stroke.applied_to(self, song: Song) -> Song? {
   claim if @tool != :pin and result is some(after) { keeps_pins(song, after) }

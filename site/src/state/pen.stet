@@ -19,6 +19,13 @@ pub live preview = @outcome else studio.current
 
 pub live is_blocked = @outcome is none
 
+// The start and the pitch of the note at the pen's tip.
+pub live touched = if @under_way is some(it) {
+  @preview.tune.note_at(it.working_slot()).map(note => (note.start, note.pitch))
+} else {
+  none
+}
+
 pub fn choose(next: Tool) { @tool = next }
 
 pub fn press(pointer: Int, at: Point) {

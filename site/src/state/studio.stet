@@ -1,6 +1,7 @@
 // The song that's being worked on, and its history.
 import extra/undo { History }
 import widgets/toasts
+import ../rules/arrangement { Playback }
 import ../rules/chord { Chord }
 import ../rules/flights { opening_song, random_flight }
 import ../rules/limits { Leap, Limits }
@@ -11,6 +12,7 @@ import ../rules/song { Song }
 import ../rules/style { Landscape, Style }
 
 pub var current = opening_song()
+pub var playback = Playback {}
 var history = History<Song>.new(max_steps: 200)
 
 pub live can_undo = @history.can_undo()
@@ -26,6 +28,8 @@ pub fn change(outcome: Song?) {
 
 pub fn step_back() { @history.undo(edit @current) }
 pub fn step_forward() { @history.redo(edit @current) }
+
+pub fn set_playback(next: Playback) { @playback = next }
 
 fn refuse(reason: Str) { toasts.show(reason, duration: 8s) }
 

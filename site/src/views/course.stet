@@ -37,6 +37,14 @@ fn Course.slope(self, slot: Int) -> F64 {
   if before * after <= 0.0 { 0.0 } else { 2.0 * before * after / (before + after) }
 }
 
+// The curve's y at a position in slots, where 0 is the middle of the first.
+pub fn Course.y_at(self, position: F64) -> F64 {
+  slot = position.floor().to_int() else panic("a position is a finite number")
+  t = position - F64(slot)
+  eased = @y(slot) + (@y(slot + 1) - @y(slot)) * t * t * (3.0 - 2.0 * t)
+  eased + t * (1.0 - t) * (@slope(slot) * (1.0 - t) - @slope(slot + 1) * t)
+}
+
 // The drawn parts, as an SVG path.
 pub fn Course.path(self) -> Text {
   var path = ""

@@ -1,4 +1,5 @@
 import widgets/range_slider { Range, Slider }
+import ../rules/arrangement { Instrument, Playback, fastest_tempo, slowest_tempo }
 import ../rules/limits { Leap, Limits, Voice }
 import ../rules/pitch { highest_pitch, pitch_name }
 import ../rules/rhythm { Pace }
@@ -9,6 +10,7 @@ pub view Settings() {
   <div class="settings">
     <StyleSettings style={studio.current.style}/>
     <LimitSettings limits={studio.current.tune.limits}/>
+    <SoundSettings playback={studio.playback}/>
   </div>
 }
 
@@ -109,4 +111,43 @@ view RangeSetting(limits: Limits) {
     />
     <output id="range">"{pitch_name(@thumbs.low)}–{pitch_name(@thumbs.high)}"</output>
   </div>
+}
+
+view SoundSettings(playback: Playback) {
+  <section>
+    <h2>"Sound"</h2>
+    <div class="setting">
+      <div class="segmented" role="group" aria-label="Instrument">
+        for instrument in Instrument.all {
+          <button
+            aria-pressed={instrument == playback.instrument}
+            on.click={studio.set_playback(Playback { ..playback, instrument })}
+          >
+            {instrument.label}
+          </button>
+        }
+      </div>
+    </div>
+    <div class="setting">
+      <span>"Tempo"</span>
+      <input
+        type="range"
+        aria-label="Tempo"
+        min={slowest_tempo}
+        max={fastest_tempo}
+        value={playback.tempo}
+        on.input={studio.set_playback(Playback { ..playback, tempo: value })}
+      />
+      <output id="tempo">"{playback.tempo} bpm"</output>
+    </div>
+    <label>
+      <input
+        type="checkbox"
+        role="switch"
+        checked={playback.has_chords}
+        on.change={studio.set_playback(Playback { ..playback, has_chords: checked })}
+      />
+      "Play the chords"
+    </label>
+  </section>
 }

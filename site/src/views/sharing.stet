@@ -4,7 +4,6 @@ import icons { Icon }
 import widgets/menus
 import widgets/toasts
 import ../audio/recording
-import ../rules/arrangement { Playback }
 import ../state/studio
 
 action download_sound() {
@@ -14,7 +13,7 @@ action download_sound() {
     return toasts.show("This browser can't record sound.")
   }
 
-  bytes = await recording.record(copy studio.current, Playback {})
+  bytes = await recording.record(copy studio.current, studio.playback)
   Files.download(File([Uint8Array(bytes)], "glide.wav", type: "audio/wav"))
 }
 

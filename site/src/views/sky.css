@@ -39,3 +39,16 @@ text { text-anchor: middle; dominant-baseline: central; font-size: 12px; font-we
 #sky.tool-bend { cursor: ns-resize; }
 #sky.tool-pin { cursor: pointer; }
 #sky.tool-erase { cursor: cell; }
+
+.bead.sounding { --bead: #dc3a26; }
+.bead.sounding text { fill: white; }
+.ripple { fill: white; opacity: 0; }
+
+@media (prefers-reduced-motion: no-preference) {
+  .ripple { animation: spread 0.6s ease-out; }
+}
+
+@keyframes spread {
+  from { opacity: 0.8; }
+  to { scale: 3.2; }
+}

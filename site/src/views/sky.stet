@@ -6,7 +6,9 @@ import ../rules/pitch { letter, pitch_name }
 import ../rules/song { Song }
 import ../rules/style { Chords }
 import ../state/pen
+import ../state/player
 import ./course { Course }
+import ./glider { Glider }
 import ./layout {
   left_of, left_of_bar, middle_of, point_under, scene_width, sky_height, y_of_pitch,
 }
@@ -42,6 +44,7 @@ pub view Sky(song: Song) {
     }
     <path class="flight" d={@course.path()}/>
     for note in song.tune.notes { <Bead note={note} limits={song.tune.limits}/> }
+    <Glider course={@course}/>
   </svg>
 }
 
@@ -78,9 +81,12 @@ view Guides(limits: Limits, chords: Chords) {
 
 // A note's head is where it begins, and its tail shows how long it's held.
 view Bead(note: Note, limits: Limits) {
+  live is_sounding = player.sounding_slot is some(slot) and note.covers(slot)
+
   <g
     class="bead"
     class.pinned={note.is_pinned}
+    class.sounding={@is_sounding}
     transform="translate({middle_of(note.start)} {y_of_pitch(note.pitch, limits).to_fixed(0)})"
   >
     <rect
@@ -94,6 +100,7 @@ view Bead(note: Note, limits: Limits) {
       <path class="needle" d="M0 0L-7-19"/>
       <circle class="knob" cx="-7" cy="-19" r="4.5"/>
     }
+    if @is_sounding { <circle class="ripple" r="10"/> }
     <circle class="head" r="10"/>
     <text>{letter(note.pitch)}</text>
   </g>

@@ -1,12 +1,17 @@
 import icons { Icon }
 import ../rules/stroke { Tool }
 import ../state/pen
+import ../state/player
 import ../state/studio
 
 pub view Toolbar() {
   live pin_count = studio.current.pins().size
 
   <div class="toolbar">
+    <button class="primary play" on.click={player.toggle()}>
+      <Icon name={if player.is_playing { icons.square } else { icons.play }}/>
+      if player.is_playing { "Stop" } else { "Play" }
+    </button>
     <div class="segmented tools" role="group" aria-label="Tool">
       for tool in Tool.all {
         <button aria-pressed={pen.tool == tool} on.click={pen.choose(tool)}>

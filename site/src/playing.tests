@@ -1,0 +1,89 @@
+import test_tabs { BrowserTab, css, open_tab, wait }
+import ./audio/speaker { Speaker }
+import ./helpers { drag_through, press_through }
+import ./rules/arrangement { Tone }
+import ./rules/pitch { pitch_name }
+
+with test_tabs, Speaker = FakeSpeaker {}
+
+type FakeSpeaker {}
+
+FakeSpeaker is Speaker {
+  fn wake(self) -> Speaker.wake { :ready }
+  fn play(self, _tone: Tone, _start: F64, _seconds: F64) {}
+  fn hush(self) {}
+  fn delay(self) -> F64 { 0.0 }
+}
+
+fn sung() -> Text {
+  tones = Speaker.play.calls.map(call => call.args.tone)
+  tones.filter(it => it.part is :melody(_)).map(it => pitch_name(it.pitch)).join(" ")
+}
+
+// At this tempo a slot takes a quarter of a second, and the loop takes 16 seconds.
+fn at_120() -> BrowserTab {
+  tab = open_tab("/")
+  tab.set_frame_rate(20)
+  tab.type("Tempo", "120")
+  tab
+}
+
+test "the tune is played in its rhythm, round and round" {
+  tab = at_120()
+  expect tab.texts(css("#tempo")) == ["120 bpm"]
+  tab.click("Play the chords")
+  tab.click("Flute")
+  tab.click("Play")
+  wait(16s)
+  expect sung().starts_with("C4 E4 F4 G4 A4 G4 E4 D4 E4") and sung().ends_with("E4 D4 C4 C4")
+  played = Speaker.play.calls.map(call => call.args)
+  expect played.size == 33 and played.all(it => it.tone.part == :melody(:flute))
+  starts = [1, 2, 3, 8, 32].map(i => (played[i].start - played[0].start).to_fixed(2))
+  expect starts == ["0.50", "0.75", "1.00", "4.00", "16.00"]
+  expect [0, 1, 7].map(i => played[i].seconds) == [0.5, 0.25, 0.75]
+}
+
+test "the glider flies along the line, over the note that's sounding" {
+  tab = at_120()
+  tab.click("Play")
+  wait(14.7s)
+  expect tab.attribute(css(".bead.sounding"), "transform") == "translate(1190 286)"
+
+  // It's between slots 58 and 59, where the line is level at a height of 170.
+  place = tab.attribute(css("#glider"), "transform") else ""
+  expect "translate(1230" < place < "translate(1250" and place.ends_with(" 288.7)")
+}
+
+test "Stop silences it, and Play starts again from the top" {
+  tab = at_120()
+  tab.click("Play")
+  wait(1s)
+  hushes = Speaker.hush.calls.size
+  tab.click("Stop")
+  wait(5s)
+  expect Speaker.hush.calls.size == hushes + 1 and tab.count(css(".sounding")) == 0
+  tab.click("Play")
+  wait(100ms)
+  expect sung() == "C4 E4 F4 G4 C4"
+}
+
+test "a stretch that's redrawn in flight is heard on the same lap" {
+  tab = at_120()
+  tab.click("Play")
+  drag_through(tab, [(16, "A4"), (23, "A4")])
+  wait(5.5s)
+  expect sung() == "C4 E4 F4 G4 A4 G4 E4 D4 A4 A4"
+}
+
+test "touching a note sounds it" {
+  press_through(at_120(), [(37, "E5")])
+  wait(100ms)
+  expect sung() == "E5"
+}
+
+test "a browser with no sound says so" {
+  tab = at_120()
+  Speaker.wake.answer_next(:mute)
+  tab.click("Play")
+  expect tab.has_text(css(".toast"), "flies in silence")
+}

@@ -39,3 +39,11 @@ pub fn pin(tab: BrowserTab, from: Int, to: Int) {
   drag_through(tab, [(from, "C4"), (to, "C4")])
   tab.click("Draw")
 }
+
+pub fn bar_button(number: Int) -> Text { css(`[data-tip="Play from bar ` + "{number}" + `"]`) }
+
+// What the staff says is in a bar, counting from 1.
+pub fn written(tab: BrowserTab, number: Int) -> Text {
+  label = tab.attribute(bar_button(number), "aria-label") else ""
+  label.cut_text(": ").1 else ""
+}

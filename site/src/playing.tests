@@ -1,6 +1,6 @@
 import test_tabs { BrowserTab, css, open_tab, wait }
 import ./audio/speaker { Speaker }
-import ./helpers { drag_through, press_through }
+import ./helpers { bar_button, drag_through, press_through }
 import ./rules/arrangement { Tone }
 import ./rules/pitch { pitch_name }
 
@@ -86,4 +86,14 @@ test "a browser with no sound says so" {
   Speaker.wake.answer_next(:mute)
   tab.click("Play")
   expect tab.has_text(css(".toast"), "flies in silence")
+}
+
+test "pressing a bar of the staff plays from there" {
+  tab = at_120()
+  tab.click(bar_button(7))
+  wait(100ms)
+  tab.click(bar_button(6))
+  wait(100ms)
+  expect sung() == "B4 C5"
+  expect tab.attribute(css(".symbol.current"), "transform") == "translate(870)"
 }

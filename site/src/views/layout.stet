@@ -39,3 +39,6 @@ pub fn point_under(event: PointerEvent) -> Point {
     height: (share * F64(max_height)).round().to_int_clamped(0, max_height),
   }
 }
+
+// For placing a button over the picture.
+pub fn percent_across(x: F64) -> F64 { 100.0 * x / scene_width }

@@ -3,11 +3,11 @@ import widgets/menus
 import ../rules/chord { Chord }
 import ../rules/style { Chords }
 import ../state/studio
-import ./layout { bar_width, left_of_bar, scene_width }
+import ./layout { bar_width, left_of_bar, percent_across }
 
 pub view Signs(chords: Chords) {
   for bar, chosen in chords key bar {
-    <div class="post" style.left="{100.0 * (left_of_bar(bar) + bar_width / 2.0) / scene_width}%">
+    <div class="post" style.left="{percent_across(left_of_bar(bar) + bar_width / 2.0)}%">
       <menus.Menu class="sign" aria-label="Bar {bar + 1}: {chosen.label}">
         view label() { {chosen.symbol} }
         for option in Chord.all {

@@ -3,6 +3,7 @@ import ../rules/song { Song }
 import ./scenery { Scenery }
 import ./signs { Signs }
 import ./sky { Sky }
+import ./staff { Staff }
 
 pub view Stage(song: Song) {
   <div id="stage" class="landscape-{song.style.landscape.name}">
@@ -12,6 +13,7 @@ pub view Stage(song: Song) {
         <Sky song={song}/>
         <Signs chords={song.style.chords}/>
       </div>
+      <Staff tune={song.tune}/>
     </div>
   </div>
 }

@@ -1,9 +1,11 @@
+import widgets/dialog
 import widgets/toasts
 import widgets/tooltips
 import ./audio/speaker { BrowserSpeaker, Speaker }
+import ./state/notebook
 import ./state/pen
 import ./views/settings { Settings }
-import ./views/sharing { ShareMenu }
+import ./views/sharing { GuestNotice, ShareMenu }
 import ./views/stage { Stage }
 import ./views/toolbar { Toolbar }
 
@@ -18,9 +20,11 @@ view Page() {
       </hgroup>
       <div class="row"><ShareMenu/></div>
     </header>
+    if notebook.is_guest { <GuestNotice/> }
     <Toolbar/>
     <Stage song={pen.preview}/>
     <Settings/>
+    <dialog.ConfirmDialog/>
     <toasts.ToastList/>
     <tooltips.Tooltips/>
   </main>

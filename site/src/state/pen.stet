@@ -1,5 +1,6 @@
 // The stroke that's under way. It changes nothing until the pen is lifted.
 import ../rules/stroke { Point, Stroke, Tool }
+import ./notebook
 import ./studio
 
 pub var tool = Tool.draw
@@ -9,13 +10,13 @@ pub var under_way: Stroke? = none
 var holder = 0
 
 live outcome = if @under_way is some(it) {
-  it.applied_to(studio.current)
+  it.applied_to(notebook.current)
 } else {
-  some(studio.current)
+  some(notebook.current)
 }
 
 // The song with the stroke so far, which is what's shown and played.
-pub live preview = @outcome else studio.current
+pub live preview = @outcome else notebook.current
 
 pub live is_blocked = @outcome is none
 

@@ -4,7 +4,7 @@ import ../audio/speaker { Speaker, now }
 import ../rules/arrangement { Tone, pulses_per_slot, tones_at }
 import ../rules/line { Slot, slot_count }
 import ./pen
-import ./studio
+import ./notebook
 
 const lookahead_seconds = 0.2
 
@@ -52,7 +52,7 @@ task perform {
     due = max(due, now())
     while due < now() + lookahead_seconds {
       send(slot, due)
-      due += studio.playback.slot_seconds()
+      due += notebook.playback.slot_seconds()
       slot = (slot + 1) % slot_count
     }
 
@@ -61,7 +61,7 @@ task perform {
 }
 
 fn send(slot: Slot, start: F64) {
-  playback = studio.playback
+  playback = notebook.playback
   for tone in tones_at(pen.preview, playback, slot) {
     swing = playback.seconds(tone.start - slot * pulses_per_slot)
     Speaker.play(tone, start + swing, playback.seconds(tone.pulses))
@@ -90,7 +90,7 @@ task audition {
   if @is_playing or await Speaker.wake() is not :ready { return }
   Speaker.hush()
   Speaker.play(
-    Tone { part: :melody(studio.playback.instrument), pitch, start: 0, pulses: 0 },
+    Tone { part: :melody(notebook.playback.instrument), pitch, start: 0, pulses: 0 },
     now(),
     0.3,
   )

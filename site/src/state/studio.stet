@@ -1,5 +1,4 @@
-// The song that's being worked on, and its history.
-import extra/undo { History }
+// The changes that someone can ask for. One that the rules refuse is explained instead.
 import widgets/toasts
 import ../rules/arrangement { Playback }
 import ../rules/chord { Chord }
@@ -10,26 +9,12 @@ import ../rules/pitch { pitch_name }
 import ../rules/rhythm { Pace }
 import ../rules/song { Song }
 import ../rules/style { Landscape, Style }
+import ./notebook
 
-pub var current = opening_song()
-pub var playback = Playback {}
-var history = History<Song>.new(max_steps: 200)
-
-pub live can_undo = @history.can_undo()
-pub live can_redo = @history.can_redo()
-
-// Makes a change as one step of the history. If the rules gave none, it says why instead.
 pub fn change(outcome: Song?) {
-  next = outcome else return refuse(too_far_apart(@current.tune.limits.leap))
-  if next == @current { return }
-  @history.record(@current)
-  @current = next
+  next = outcome else return refuse(too_far_apart(notebook.current.tune.limits.leap))
+  notebook.set_song(next)
 }
-
-pub fn step_back() { @history.undo(edit @current) }
-pub fn step_forward() { @history.redo(edit @current) }
-
-pub fn set_playback(next: Playback) { @playback = next }
 
 fn refuse(reason: Str) { toasts.show(reason, duration: 8s) }
 
@@ -38,18 +23,18 @@ fn too_far_apart(leap: Leap) -> Text {
     + "Unpin a note, or allow bigger leaps."
 }
 
-pub fn clear() { change(@current.redrawn(empty_line)) }
+pub fn clear() { change(notebook.current.redrawn(empty_line)) }
 
-pub fn unpin_all() { change(@current.with_pins(0, slot_count - 1, false)) }
+pub fn unpin_all() { change(notebook.current.with_pins(0, slot_count - 1, false)) }
 
 pub fn surprise() {
-  change(@current.redrawn(random_flight(u64(Random.below(1_000_000)))))
+  change(notebook.current.redrawn(random_flight(u64(Random.below(1_000_000)))))
 }
 
 fn restyle(adjust: fn(edit Style)) {
-  var next = copy @current.style
+  var next = copy notebook.current.style
   adjust(edit next)
-  change(@current.with_style(next))
+  change(notebook.current.with_style(next))
 }
 
 pub fn set_landscape(landscape: Landscape) {
@@ -60,16 +45,17 @@ pub fn set_chord(bar: Int, chord: Chord) { restyle(it => it.chords[bar] = chord)
 pub fn set_pace(pace: Pace) { restyle(it => it.pace = pace) }
 
 pub fn vary() {
-  next = @current.varied()
+  next = notebook.current.varied()
     else return refuse("There's no other way to sing this. Draw more, or unpin some notes.")
   change(next)
 }
 
 pub fn set_limits(limits: Limits) {
-  if @current.pins().first_where(it => not (limits.low <= it.pitch <= limits.high)) is some(pin) {
+  if notebook.current.pins().first_where(it => not (limits.low <= it.pitch <= limits.high))
+      is some(pin) {
     return refuse("A pinned {pitch_name(pin.pitch)} is outside that range. Unpin it first.")
   }
 
-  next = @current.with_limits(limits) else return refuse(too_far_apart(limits.leap))
+  next = notebook.current.with_limits(limits) else return refuse(too_far_apart(limits.leap))
   change(next)
 }

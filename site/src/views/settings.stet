@@ -4,13 +4,14 @@ import ../rules/limits { Leap, Limits, Voice }
 import ../rules/pitch { highest_pitch, pitch_name }
 import ../rules/rhythm { Pace }
 import ../rules/style { Landscape, Style }
+import ../state/notebook
 import ../state/studio
 
 pub view Settings() {
   <div class="settings">
-    <StyleSettings style={studio.current.style}/>
-    <LimitSettings limits={studio.current.tune.limits}/>
-    <SoundSettings playback={studio.playback}/>
+    <StyleSettings style={notebook.current.style}/>
+    <LimitSettings limits={notebook.current.tune.limits}/>
+    <SoundSettings playback={notebook.playback}/>
   </div>
 }
 
@@ -83,7 +84,7 @@ view RangeSetting(limits: Limits) {
   var thumbs = Range { low: limits.low, high: limits.high }
 
   fn show_actual() {
-    actual = studio.current.tune.limits
+    actual = notebook.current.tune.limits
     @thumbs = Range { low: actual.low, high: actual.high }
   }
 
@@ -121,7 +122,7 @@ view SoundSettings(playback: Playback) {
         for instrument in Instrument.all {
           <button
             aria-pressed={instrument == playback.instrument}
-            on.click={studio.set_playback(Playback { ..playback, instrument })}
+            on.click={notebook.set_playback(Playback { ..playback, instrument })}
           >
             {instrument.label}
           </button>
@@ -136,7 +137,7 @@ view SoundSettings(playback: Playback) {
         min={slowest_tempo}
         max={fastest_tempo}
         value={playback.tempo}
-        on.input={studio.set_playback(Playback { ..playback, tempo: value })}
+        on.input={notebook.set_playback(Playback { ..playback, tempo: value })}
       />
       <output id="tempo">"{playback.tempo} bpm"</output>
     </div>
@@ -145,7 +146,7 @@ view SoundSettings(playback: Playback) {
         type="checkbox"
         role="switch"
         checked={playback.has_chords}
-        on.change={studio.set_playback(Playback { ..playback, has_chords: checked })}
+        on.change={notebook.set_playback(Playback { ..playback, has_chords: checked })}
       />
       "Play the chords"
     </label>

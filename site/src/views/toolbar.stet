@@ -2,10 +2,11 @@ import icons { Icon }
 import ../rules/stroke { Tool }
 import ../state/pen
 import ../state/player
+import ../state/notebook
 import ../state/studio
 
 pub view Toolbar() {
-  live pin_count = studio.current.pins().size
+  live pin_count = notebook.current.pins().size
 
   <div class="toolbar">
     <button class="primary play" on.click={player.toggle()}>
@@ -35,7 +36,7 @@ pub view Toolbar() {
       <button
         class="ghost"
         data-tip="Erase everything that isn't pinned"
-        disabled={studio.current.tune.notes.size == @pin_count}
+        disabled={notebook.current.tune.notes.size == @pin_count}
         on.click={studio.clear()}
       >
         <Icon name={icons.trash_2}/>"Clear"
@@ -44,8 +45,8 @@ pub view Toolbar() {
         class="ghost icon"
         aria-label="Undo"
         data-tip="Undo"
-        disabled={not studio.can_undo}
-        on.click={studio.step_back()}
+        disabled={not notebook.can_undo}
+        on.click={notebook.step_back()}
       >
         <Icon name={icons.undo_2}/>
       </button>
@@ -53,8 +54,8 @@ pub view Toolbar() {
         class="ghost icon"
         aria-label="Redo"
         data-tip="Redo"
-        disabled={not studio.can_redo}
-        on.click={studio.step_forward()}
+        disabled={not notebook.can_redo}
+        on.click={notebook.step_forward()}
       >
         <Icon name={icons.redo_2}/>
       </button>

@@ -1,0 +1,71 @@
+import test_tabs { BrowserTab, css, open_tab }
+import ./helpers { melody, opening_melody, pin, pinned }
+
+with test_tabs
+
+// A link to the opening flight among the peaks, and the melody that it has there.
+fn link_from_friend() -> (Text, Text) {
+  friend = open_tab("/", browser: "friend")
+  friend.click("Peaks")
+  friend.type("Tempo", "80")
+  friend.click("Share")
+  friend.click("Copy a link")
+  ("/#" + ((friend.copied() else "").cut('#').1 else ""), melody(friend))
+}
+
+fn with_empty_sky() -> BrowserTab {
+  tab = open_tab("/")
+  tab.click("Clear")
+  tab
+}
+
+test "the tune, its pins and its sound outlast a reload" {
+  tab = open_tab("/")
+  pin(tab, 0, 3)
+  tab.click("Clear")
+  tab.type("Tempo", "150")
+  tab.reload()
+  expect melody(tab) == "CEF" and pinned(tab) == "CEF" and tab.value("Tempo") == "150"
+}
+
+test "a friend's tune can be played with, and one's own is still there" {
+  (link, theirs) = link_from_friend()
+  tab = with_empty_sky()
+  tab.visit(link)
+  expect melody(tab) == theirs and theirs != opening_melody and tab.value("Tempo") == "80"
+  tab.click("Lively")
+  expect melody(tab) != theirs
+  tab.click("Back to my tune")
+  expect melody(tab) == "" and tab.is_disabled("Undo")
+}
+
+test "keeping a friend's tune asks before it replaces one's own" {
+  (link, theirs) = link_from_friend()
+  tab = with_empty_sky()
+  tab.visit(link)
+  tab.click("Keep it")
+  agrees = each(true, false)
+  tab.click(if agrees { "Replace" } else { "Cancel" })
+  expect tab.is_visible("Keep it") != agrees
+  tab.visit("/")
+  expect melody(tab) == if agrees { theirs } else { "" }
+}
+
+test "a link that's cut short says so" {
+  tab = open_tab(link_from_friend().0[..200])
+  expect tab.has_text(css(".toast"), "couldn't be read") and melody(tab) == opening_melody
+}
+
+test "two tabs share one tune, and neither can undo the other's work" {
+  first = with_empty_sky()
+  second = open_tab("/")
+  second.click("Surprise me")
+  expect melody(first) == melody(second) and melody(first) != "" and first.is_disabled("Undo")
+}
+
+test "the page still works when nothing can be saved" {
+  tab = open_tab("/")
+  tab.set_storage_full(true)
+  tab.click("Clear")
+  expect melody(tab) == ""
+}

@@ -1,0 +1,69 @@
+// The piece that's open, where it's kept, and its history.
+import router
+import storage
+import extra/undo { History }
+import widgets/toasts
+import ../formats/code { Piece }
+import ../rules/arrangement { Playback }
+import ../rules/flights { opening_song }
+import ../rules/song { Song }
+
+var history = History<Song>.new(max_steps: 200)
+
+// After another tab has saved, Undo here would erase its work.
+live saved = storage.slot("piece", "", on.outside_change: @history.clear())
+live own = code.decode(@saved.value) else Piece { song: opening_song(), playback: Playback {} }
+
+// A piece from a link is held apart, so that opening one can't cost someone their own.
+var guest: Piece? = none
+
+live piece = @guest else @own
+
+pub live current = @piece.song
+pub live playback = @piece.playback
+pub live is_guest = @guest is not none
+pub live can_undo = @history.can_undo()
+pub live can_redo = @history.can_redo()
+
+fn store(next: Piece) {
+  if @is_guest { @guest = next } else { @saved.set(code.encode(next)) }
+}
+
+// Makes one step of the history.
+pub fn set_song(next: Song) {
+  if next == @current { return }
+  @history.record(@current)
+  store(Piece { ..@piece, song: next })
+}
+
+pub fn set_playback(next: Playback) { store(Piece { ..@piece, playback: next }) }
+
+pub fn step_back() {
+  var next = copy @piece
+  if @history.undo(edit next.song) { store(next) }
+}
+
+pub fn step_forward() {
+  var next = copy @piece
+  if @history.redo(edit next.song) { store(next) }
+}
+
+task open_link {
+  restart on router.fragment()
+
+  @guest = code.decode(router.fragment())
+  @history.clear()
+  if @guest is none and not router.fragment().is_empty() {
+    toasts.show("That link's tune couldn't be read. It may have been cut short.", kind: :warning)
+    leave_guest()
+  }
+}
+
+pub fn leave_guest() { router.replace("/") }
+
+pub fn keep_guest() {
+  @saved.set(code.encode(@piece))
+  leave_guest()
+}
+
+pub live has_own = not @saved.value.is_empty()

@@ -1,3 +1,4 @@
+import codec
 import test_tabs { BrowserTab, css, open_tab }
 import ./helpers { melody, opening_melody, pin, pinned }
 
@@ -68,4 +69,18 @@ test "the page still works when nothing can be saved" {
   tab.set_storage_full(true)
   tab.click("Clear")
   expect melody(tab) == ""
+}
+
+test "the MIDI file has the tune's tempo, pitches and lengths" {
+  tab = open_tab("/")
+  pin(tab, 0, 2)
+  tab.click("Clear")
+  tab.click("Play the chords")
+  tab.type("Tempo", "120")
+  tab.click("Share")
+  tab.click("Download as MIDI")
+  header = "4d546864 00000006 0001 0002 0060"
+  tempo = "4d54726b 0000000c 00ff510307a120 9800ff2f00"
+  c_then_e = "4d54726b 00000018 00c035 00903c64 60803c00 00904064 30804000 9670ff2f00"
+  expect codec.hex(tab.downloads()[0].body) == (header + tempo + c_then_e).replace(" ", "")
 }

@@ -6,6 +6,7 @@ import widgets/menus
 import widgets/toasts
 import ../audio/recording
 import ../formats/code { Piece }
+import ../formats/midi
 import ../state/notebook
 
 action download_sound() {
@@ -28,7 +29,15 @@ pub view ShareMenu() {
     <menus.MenuItem on.click={download_sound()}>
       <Icon name={icons.audio_lines}/>"Download the sound"
     </menus.MenuItem>
+    <menus.MenuItem on.click={download_midi()}>
+      <Icon name={icons.piano}/>"Download as MIDI"
+    </menus.MenuItem>
   </menus.Menu>
+}
+
+fn download_midi() {
+  bytes = midi.encode(notebook.current, notebook.playback)
+  Files.download(File([Uint8Array(bytes)], "glide.mid", type: "audio/midi"))
 }
 
 action copy_link() {

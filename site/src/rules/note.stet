@@ -1,5 +1,5 @@
 import ./line { Slot }
-import ./pitch { Pitch }
+import ./pitch { Pitch, pitch_name }
 
 // The lengths that one written note can have.
 pub table Length | slots: Int | label: Str {
@@ -12,6 +12,8 @@ pub table Length | slots: Int | label: Str {
 }
 
 pub data Note { key start: Slot, length: Length, pitch: Pitch, is_pinned: Bool = false }
+
+pub fn Note.description(self) -> Text { "{@length.label} {pitch_name(@pitch)}" }
 
 // The first slot after the note.
 pub fn Note.end(self) -> Int { @start + @length.slots }

@@ -42,6 +42,7 @@ pub fn Stroke.move_to(edit self, next: Point) {
     }
   }
 
+  if next.tick == middle_tick(next.slot()) { @trail[next.slot()] = next.height }
   @to = next
 }
 

@@ -67,15 +67,11 @@ view LimitSettings(limits: Limits) {
       </label>
     </div>
     <RangeSetting limits={limits}/>
-    <label>
-      <input
-        type="checkbox"
-        role="switch"
-        checked={limits.covers_repeat}
-        on.change={studio.set_limits(Limits { ..limits, covers_repeat: checked })}
-      />
-      "Limit the leap back to the start too"
-    </label>
+    <Switch
+      label="Limit the leap back to the start too"
+      is_on={limits.covers_repeat}
+      on.flip={studio.set_limits(Limits { ..limits, covers_repeat: value })}
+    />
   </section>
 }
 
@@ -141,14 +137,24 @@ view SoundSettings(playback: Playback) {
       />
       <output id="tempo">"{playback.tempo} bpm"</output>
     </div>
-    <label>
-      <input
-        type="checkbox"
-        role="switch"
-        checked={playback.has_chords}
-        on.change={notebook.set_playback(Playback { ..playback, has_chords: checked })}
-      />
-      "Play the chords"
-    </label>
+    <Switch
+      label="Play the chords"
+      is_on={playback.has_chords}
+      on.flip={notebook.set_playback(Playback { ..playback, has_chords: value })}
+    />
   </section>
+}
+
+// Space usually plays the tune, but it's the only key that works a switch.
+view Switch(label: Str, is_on: Bool, on.flip: Bool) {
+  <label>
+    <input
+      type="checkbox"
+      role="switch"
+      checked={is_on}
+      on.change={on.flip(checked)}
+      on.keydown.space={event.stop_propagation()}
+    />
+    {label}
+  </label>
 }

@@ -52,3 +52,8 @@ text { text-anchor: middle; dominant-baseline: central; font-size: 12px; font-we
   from { opacity: 0.8; }
   to { scale: 3.2; }
 }
+
+#cursor { fill: none; stroke: var(--sky-ink); stroke-width: 2; stroke-dasharray: 5 3; opacity: 0; }
+#sky:focus { outline: none; }
+#sky.steered:focus { outline: 3px solid var(--sky-ink); outline-offset: -5px; border-radius: 16px; }
+#sky.steered:focus #cursor { opacity: 1; }

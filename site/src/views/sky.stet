@@ -1,16 +1,24 @@
 // The part of the picture that's drawn on: the line, and the notes that it became.
 import ../rules/limits { Limits }
-import ../rules/line { bar_count }
+import ../rules/line { bar_count, slots_per_bar }
 import ../rules/note { Note }
 import ../rules/pitch { letter, pitch_name }
 import ../rules/song { Song }
 import ../rules/style { Chords }
+import ../state/cursor
 import ../state/pen
 import ../state/player
 import ./course { Course }
 import ./glider { Glider }
 import ./layout {
-  left_of, left_of_bar, middle_of, point_under, scene_width, sky_height, y_of_pitch,
+  left_of, left_of_bar, middle_of, point_under, scene_width, sky_height, y_of_height, y_of_pitch,
+}
+
+fn press(event: PointerEvent) {
+  cursor.put_away()
+
+  // On a Mac, a click with Control opens a menu, and its release is never heard.
+  if event.button == 0 and not event.ctrl { pen.press(event.id, point_under(event)) }
 }
 
 pub view Sky(song: Song) {
@@ -20,9 +28,13 @@ pub view Sky(song: Song) {
     id="sky"
     class="tool-{pen.tool.name}"
     viewBox="0 0 {scene_width} {sky_height}"
-    role="img"
-    aria-label="Sky"
-    on.pointerdown={if event.button == 0 { pen.press(event.id, point_under(event)) }}
+    class.steered={cursor.is_wanted}
+    role="application"
+    aria-label="Sky. The arrows move the pen, and Enter puts it down or lifts it."
+    tabindex="0"
+    on.keydown={cursor.steer(event)}
+    on.blur={cursor.leave()}
+    on.pointerdown={press(event)}
     on.pointermove={pen.move(event.id, point_under(event))}
     on.pointerup={pen.lift(event.id)}
     on.pointercancel={pen.lose(event.id)}
@@ -45,7 +57,26 @@ pub view Sky(song: Song) {
     <path class="flight" d={@course.path()}/>
     for note in song.tune.notes { <Bead note={note} limits={song.tune.limits}/> }
     <Glider course={@course}/>
+    <circle
+      id="cursor"
+      cx={middle_of(cursor.place.slot())}
+      cy={y_of_height(cursor.place.height)}
+      r="14"
+    />
   </svg>
+  <p id="whereabouts" class="sr-only" role="status">
+    {whereabouts(song, cursor.place.slot(), pen.under_way is not none)}
+  </p>
+}
+
+fn whereabouts(song: Song, slot: Int, is_pen_down: Bool) -> Text {
+  found = match song.tune.note_at(slot) {
+    some(note) => (if note.is_pinned { "pinned " } else { "" }) + note.description()
+    none => "rest"
+  }
+
+  place = "Bar {slot / slots_per_bar + 1}, beat {slot % slots_per_bar / 2 + 1}"
+  "Pen {if is_pen_down { "down" } else { "up" }}. {place}: {found}"
 }
 
 view Band(from: Int, to: Int, ...rect) {

@@ -1,6 +1,6 @@
 // The tune as sheet music, with each note directly beneath its place in the sky.
 import ../rules/line { Bar, bar_count, slots_per_bar }
-import ../rules/pitch { middle_c, pitch_name }
+import ../rules/pitch { middle_c }
 import ../rules/score { Symbol, write_bar }
 import ../rules/tune { Tune }
 import ../state/player
@@ -68,6 +68,4 @@ view BarButton(bar: Bar, symbols: [Symbol]) {
   ></button>
 }
 
-fn describe(symbol: Symbol) -> Text {
-  "{symbol.length.label} {symbol.note.map(note => pitch_name(note.pitch)) else "rest"}"
-}
+fn describe(symbol: Symbol) -> Text { symbol.note?.description() else "{symbol.length.label} rest" }

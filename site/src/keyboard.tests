@@ -1,0 +1,57 @@
+import test_tabs { BrowserTab, css, open_tab }
+import ./helpers { melody, opening_melody, pinned, sky, written }
+
+with test_tabs
+
+fn press_all(tab: BrowserTab, keys: Str) {
+  for name in keys.split(' ') { tab.press(name) }
+}
+
+test "a phrase can be drawn and pinned with keys alone" {
+  tab = open_tab("/")
+  tab.click("Clear")
+  tab.focus(sky)
+  press_all(tab, "enter right right right right down down right right right right enter")
+  expect written(tab, 1) == "half G4, half E4"
+  press_all(tab, "p left enter enter")
+  expect pinned(tab) == "E"
+  expect tab.texts(css("#whereabouts")) == ["Pen up. Bar 1, beat 4: pinned half E4"]
+}
+
+test "leaving the sky or pressing Undo drops a stroke, and undoes nothing else" {
+  tab = open_tab("/")
+  tab.click("Clear")
+  tab.focus(sky)
+  press_all(tab, "enter right right")
+  expect melody(tab) == "G"
+  tab.press(each("tab", "ctrl+z"))
+  expect melody(tab) == ""
+}
+
+test "the shortcuts vary, undo and redo" {
+  tab = open_tab("/")
+  tab.press(each("n", "s"))
+  changed = melody(tab)
+  tab.press("ctrl+z")
+  expect changed != opening_melody and melody(tab) == opening_melody
+  tab.press("ctrl+shift+z")
+  expect melody(tab) == changed
+}
+
+test "Space plays even after a button was clicked, but a switch keeps it" {
+  tab = open_tab("/")
+  tab.click("Surprise me")
+  drawn = melody(tab)
+  tab.press("space")
+  expect tab.is_visible("Stop") and melody(tab) == drawn
+  tab.press_in("Play the chords", "space")
+  expect tab.is_visible("Stop") and not tab.is_checked("Play the chords")
+}
+
+test "the help opens and closes" {
+  tab = open_tab("/")
+  tab.click("How it works")
+  expect tab.is_visible("Play or stop")
+  tab.click("Back to the sky")
+  expect not tab.is_visible("Play or stop")
+}

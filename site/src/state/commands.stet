@@ -1,0 +1,36 @@
+// The page's keyboard shortcuts.
+import widgets/shortcuts { Command, Listener }
+import ../rules/stroke { Tool }
+import ./notebook
+import ./pen
+import ./player
+import ./studio
+
+pub type Order = play | pick_up(Tool) | vary | surprise | undo | redo
+
+pub live all: List<Command<Order>> = [
+  Command { id: :play, label: "Play or stop", keys: "space" },
+  Command { id: :pick_up(:draw), label: "Draw", keys: "d" },
+  Command { id: :pick_up(:bend), label: "Bend", keys: "b" },
+  Command { id: :pick_up(:pin), label: "Pin", keys: "p" },
+  Command { id: :pick_up(:erase), label: "Erase", keys: "e" },
+  Command { id: :vary, label: "New take", keys: "n" },
+  Command { id: :surprise, label: "Surprise me", keys: "s" },
+  Command { id: :undo, label: "Undo", keys: "mod+z" },
+  Command { id: :redo, label: "Redo", keys: "mod+shift+z" },
+]
+
+var listener = Listener()
+
+pub fn hear(event: KeyEvent) {
+  if event.key == "Escape" { return pen.cancel() }
+  order = @listener.press(event, @all) else return
+  match order {
+    :play => if not event.repeat { player.toggle() }
+    :pick_up(tool) => pen.choose(tool)
+    :vary => studio.vary()
+    :surprise => studio.surprise()
+    :undo => if pen.under_way is none { notebook.step_back() } else { pen.cancel() }
+    :redo => notebook.step_forward()
+  }
+}

@@ -1,0 +1,51 @@
+// The keyboard's way to hold the pen: the arrows move it, and Enter puts it down or lifts it.
+import ../rules/line { max_height, slot_count }
+import ../rules/stroke { Point, middle_tick }
+import ./notebook
+import ./pen
+
+// No real pointer has this id.
+const keyboard = -2
+
+pub var place = Point { tick: middle_tick(0), height: max_height / 2 }
+
+// A pointer gives the sky the focus too, and then the cursor would only be in the way.
+pub var is_wanted = true
+
+pub fn put_away() { @is_wanted = false }
+
+pub fn steer(event: KeyEvent) {
+  if event.alt or event.ctrl or event.meta { return }
+  match event.key {
+    "ArrowLeft" => move(-1, 0)
+    "ArrowRight" => move(1, 0)
+    "ArrowUp" => move(0, 1)
+    "ArrowDown" => move(0, -1)
+    "Enter" => if not event.repeat { press_or_lift() }
+    else => return
+  }
+
+  @is_wanted = true
+  event.prevent_default()
+}
+
+fn move(slots: Int, keys: Int) {
+  limits = notebook.current.tune.limits
+  key_height = max_height.ceil_div(max(limits.high - limits.low, 1))
+  @place = Point {
+    tick: middle_tick((@place.slot() + slots).clamp(0, slot_count - 1)),
+    height: (@place.height + keys * key_height).clamp(0, max_height),
+  }
+
+  pen.move(keyboard, @place)
+  Window.scroll_into_view("cursor")
+}
+
+fn press_or_lift() {
+  if pen.under_way is none { pen.press(keyboard, @place) } else { pen.lift(keyboard) }
+}
+
+pub fn leave() {
+  @is_wanted = true
+  pen.lose(keyboard)
+}

@@ -21,6 +21,7 @@ main {
 .masthead { display: flex; align-items: center; justify-content: space-between; gap: 12px; }
 .masthead hgroup { display: flex; flex-flow: row wrap; align-items: baseline; gap: 0 16px; }
 .masthead h1 { font-size: clamp(1.35rem, 4vw, 1.9rem); font-style: italic; }
+.masthead .row { flex: none; gap: 4px; }
 .masthead p { margin: 0; color: var(--muted-foreground); }
 
 /* Each landscape's colors. `--sky-ink` is for anything that has to be read against its sky. */

@@ -1,7 +1,7 @@
 // A line and the notes that were fitted to it. The brief's rules are claims on this type, so
 // nothing that breaks one can be shown, played or saved.
 import ./limits { Limits }
-import ./line { Line, Slot, empty_line, slot_count, slots_per_bar }
+import ./line { Line, Slot, empty_line, max_height, slot_count, slots_per_bar }
 import ./note { Note }
 import ./pitch { semitones_between }
 
@@ -114,6 +114,16 @@ fn all_neighbors(notes: [Note], agree: pure fn(Note, Note) -> Bool) -> Bool {
 }
 
 pub fn Tune.note_at(self, slot: Int) -> Note? { @notes.first_where(note => note.covers(slot)) }
+
+// Whether the line ends so far from its start that the leap limit pulls the notes away from it.
+pub fn Tune.is_held_by_repeat(self) -> Bool {
+  (some(first), some(last)) = (@notes.first(), @notes.last()) else return false
+  (some(from), some(to)) = (@line[last.start], @line[first.start]) else return false
+  gap = (from - to).abs() * semitones_between(@limits.low, @limits.high) / max_height
+  @limits.covers_repeat
+    and closes_loop(first.start, last.end())
+    and gap > @limits.leap.semitones + 1
+}
 
 // The type's claim speaks of neighboring notes. This is the brief's wording: however long a
 // stretch is, if the line never dips along it, no note in it is lower than an earlier one.

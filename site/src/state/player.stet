@@ -17,7 +17,7 @@ pub var is_playing = false
 pub var position = 0.0
 
 var launch_slot: Slot = 0
-var launch_count = 0
+pub var launch_count = 0
 var cues: List<Cue> = []
 
 pub live sounding_slot = if @is_playing { @position.floor().to_int() } else { none }

@@ -10,20 +10,20 @@ pub view Glider(course: Course) {
   // It looks a little way ahead and behind, and leans less than the line does, to fly smoothly.
   slope =
     (course.y_at(player.position + 0.75) - course.y_at(player.position - 0.75)) / (1.5 * slot_width)
-  degrees = 0.55 * slope.atan() * 360.0 / tau
+  degrees = 0.45 * slope.atan() * 360.0 / tau
 
   <g id="glider" transform="translate({x.to_fixed(1)} {y.to_fixed(1)})">
     <g transform="rotate({degrees.to_fixed(1)})">
-      <g class="craft" class.flying={player.is_playing}>
-        <path class="slipstream" d="M-46-43h-44M-36-27h-60M-28-14h-34"/>
-        <path class="far-wing" d="M34-33L-38-47Q-22-39-20-33z"/>
-        <path class="stripe" d="M-12-42L-24-44.3L-14-33h13z"/>
-        <path class="frame" d="M2-32L13-11L30-32M2-32L-3-17"/>
-        <path class="pilot" d="M-21-17Q-6-21 7-18.5Q9-14 4-13Q-10-13-21-15z"/>
-        <path class="arm" d="M4-16L8-11.5L13-11"/>
-        <circle class="helmet" cx="10" cy="-18" r="3.8"/>
-        <path class="near-wing" d="M34-33L-20-33Q-22-27-33-21z"/>
-        <path class="stripe" d="M-1-33h-13L-21-23.2L-9-25.3z"/>
+      <g class.flying={player.is_playing}>
+        <path class="slipstream" d="M-52-50h-44M-48-29h-60M-34-16h-34"/>
+        <path class="far-wing" d="M38-40L-40-56Q-26-47-24-40z"/>
+        <path class="stripe" d="M-6-49L-18-51.5L-12-40h12z"/>
+        <path class="frame" d="M4-39L19-13L34-39M4-39L-3-20M19-13L-22-39"/>
+        <path class="pilot" d="M-27-21Q-8-24 8-22Q11-16 4-15Q-12-15-27-19z"/>
+        <path class="arm" d="M5-19L11-13.5L19-13"/>
+        <circle class="helmet" cx="12" cy="-22" r="4.2"/>
+        <path class="near-wing" d="M38-40H-24Q-27-33-42-28z"/>
+        <path class="stripe" d="M0-40h-12L-20-31.3L-8-33.1z"/>
       </g>
     </g>
   </g>

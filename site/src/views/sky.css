@@ -26,7 +26,7 @@ text { text-anchor: middle; dominant-baseline: central; font-size: 12px; font-we
 .bead.pinned { --bead: #ffd45e; }
 .needle { stroke: var(--sky-ink); stroke-width: 1.5; }
 .knob { fill: #e5402a; stroke: white; }
-.held { fill: #ffd45e; opacity: 0.2; shape-rendering: crispEdges; }
+.held { shape-rendering: crispEdges; }
 
 .sweep { fill: white; opacity: 0.16; }
 .sweep.blocked { fill: #ff3b24; opacity: 0.22; }

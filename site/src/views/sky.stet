@@ -39,8 +39,15 @@ pub view Sky(song: Song) {
     on.pointerup={pen.lift(event.id)}
     on.pointercancel={pen.lose(event.id)}
   >
+    <linearGradient id="sunbeam" x2="0" y2="1">
+      <stop offset="0.012" stop-color="#ffd45e"/>
+      <stop offset="0.012" stop-color="#fff3cf" stop-opacity="0.35"/>
+      <stop offset="1" stop-color="#fff3cf" stop-opacity="0"/>
+    </linearGradient>
     <Guides limits={song.tune.limits} chords={song.style.chords}/>
-    for pin in song.pins() { <Band class="held" from={pin.start} to={pin.end()}/> }
+    for pin in song.pins() {
+      <Band class="held" fill="url(#sunbeam)" from={pin.start} to={pin.end()}/>
+    }
     if pen.under_way is some(stroke) {
       <Band
         class="sweep"

@@ -7,3 +7,15 @@
 
 .panorama { min-width: 1040px; }
 .scene { position: relative; }
+
+.frame { container-type: inline-size; }
+.pager { display: none; gap: 6px; margin-top: 10px; }
+.pager button { flex: 1; }
+
+@container (width < 1040px) {
+  .pager { display: flex; }
+}
+
+@media (prefers-reduced-motion: no-preference) {
+  #stage { scroll-behavior: smooth; }
+}

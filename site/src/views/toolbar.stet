@@ -20,7 +20,14 @@ pub view Toolbar() {
         </button>
       }
     </div>
-    <p class="hint">{hint(pen.tool)}</p>
+    <p class="hint">
+      if pen.tool == :draw and notebook.current.tune.is_held_by_repeat() {
+        "Your line ends far from its start, so the notes lean in to loop within "
+        "{notebook.current.tune.limits.leap.label}."
+      } else {
+        {hint(pen.tool)}
+      }
+    </p>
     <div class="actions">
       if @pin_count > 0 {
         <button class="ghost" on.click={studio.unpin_all()}>

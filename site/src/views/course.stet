@@ -45,6 +45,16 @@ pub fn Course.y_at(self, position: F64) -> F64 {
   eased + t * (1.0 - t) * (@slope(slot) * (1.0 - t) - @slope(slot + 1) * t)
 }
 
+// The highest slot near the start, clear of the names down the side.
+pub fn Course.first_crest(self) -> Int {
+  var crest = 3
+  for slot in 4..14 {
+    if @y(slot) < @y(crest) { crest = slot }
+  }
+
+  crest
+}
+
 // The drawn parts, as an SVG path.
 pub fn Course.path(self) -> Text {
   var path = ""

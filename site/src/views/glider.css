@@ -8,9 +8,10 @@
 .slipstream { stroke: white; stroke-width: 1.5; stroke-linecap: round; stroke-dasharray: 18 14; opacity: 0; }
 
 @media (prefers-reduced-motion: no-preference) {
-  .flying .slipstream { opacity: 0.7; animation: stream 0.5s linear infinite; }
+  .flying .slipstream { animation: stream 0.7s linear infinite; }
 }
 
 @keyframes stream {
-  to { stroke-dashoffset: -32; }
+  50% { opacity: 0.8; }
+  to { translate: -24px; }
 }

@@ -1,19 +1,30 @@
 import math { tau }
+import ../state/pen
 import ../state/player
 import ./course { Course }
 import ./layout { middle_of, slot_width }
 
+// Any higher, and its wing would be out of the picture.
+const ceiling_y = 62.0
+
+// Between flights it follows the pen, or waits on the first crest.
+fn position_on(course: Course) -> F64 {
+  if player.is_playing { return player.position }
+  if pen.tool == :draw and pen.under_way is some(stroke) { return F64(stroke.working_slot()) }
+  F64(course.first_crest())
+}
+
 pub view Glider(course: Course) {
-  x = middle_of(0) + player.position * slot_width
-  y = course.y_at(player.position)
+  position = position_on(course)
+  x = middle_of(0) + position * slot_width
+  y = max(course.y_at(position), ceiling_y)
 
   // It looks a little way ahead and behind, and leans less than the line does, to fly smoothly.
-  slope =
-    (course.y_at(player.position + 0.75) - course.y_at(player.position - 0.75)) / (1.5 * slot_width)
+  slope = (course.y_at(position + 0.75) - course.y_at(position - 0.75)) / (1.5 * slot_width)
   degrees = 0.45 * slope.atan() * 360.0 / tau
 
   <g id="glider" transform="translate({x.to_fixed(1)} {y.to_fixed(1)})">
-    <g transform="rotate({degrees.to_fixed(1)})">
+    <g transform="rotate({degrees.to_fixed(1)}) translate(0 -4)">
       <g class.flying={player.is_playing}>
         <path class="slipstream" d="M-52-50h-44M-48-29h-60M-34-16h-34"/>
         <path class="far-wing" d="M38-40L-40-56Q-26-47-24-40z"/>

@@ -62,8 +62,8 @@ pub view Sky(song: Song) {
       <Invitation/>
     }
     <path class="flight" d={@course.path()}/>
-    for note in song.tune.notes { <Bead note={note} limits={song.tune.limits}/> }
     <Glider course={@course}/>
+    for note in song.tune.notes { <Bead note={note} limits={song.tune.limits}/> }
     <circle
       id="cursor"
       cx={middle_of(cursor.place.slot())}

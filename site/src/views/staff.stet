@@ -14,8 +14,8 @@ pub view Staff(tune: Tune) {
 
   <div class="staff">
     <svg viewBox="0 {top} {scene_width} {bottom - top}" aria-hidden="true">
-      for y in -16..=16 by 8 { <path class="rule" d="M14 {y}H{left_of_bar(bar_count)}"/> }
-      <g transform="translate(29)"><ClefSign clef={clef}/></g>
+      for y in -16..=16 by 8 { <path class="rule" d="M12 {y}H{left_of_bar(bar_count)}"/> }
+      <g transform="translate(27)"><ClefSign clef={clef}/></g>
       <text x="45" y="-1">"4"</text>
       <text x="45" y="15">"4"</text>
       for bar in 0..bar_count {

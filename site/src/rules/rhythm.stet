@@ -71,14 +71,16 @@ fn cost(line: Line, span: Span, pace: Pace, variation: Variation) -> Int {
   }
 
   // The whims repeat every two bars, so a variation's figures come back, as they do in a song.
+  // Eighths get none, since a liking for them would only stutter on one pitch.
   figure = span.start % (2 * slots_per_bar) * slots_per_bar + slots
+  whim_cost = if slots == 1 { 0 } else { whim(variation, figure, 80) }
 
   pace.note_cost
     + drift(line, span)
     + syncopation(span)
     + length_cost
     - bend(line, span.start)
-    + whim(variation, figure, 60)
+    + whim_cost
 }
 
 // How far the line wanders off while a note is held.

@@ -35,3 +35,12 @@ test "each drawn slot gets just one note" (drawn: Line, pace: Pace, choice: Vari
       == if height is none { 0 } else { 1 }
   }
 }
+
+test "no variation chops a level line into a run of eighths" (choice: Variation) {
+  spans = choose_rhythm([500; slot_count], 0, 16, :flowing, choice)
+  for i in 1..spans.size {
+    if spans[i].start % 8 != 0 {
+      expect spans[i - 1].length != :eighth or spans[i].length != :eighth
+    }
+  }
+}

@@ -11,15 +11,42 @@ data Route { pitches: List<Pitch>, cost: Int } where pitches.size > 0
 
 fn Route.last(self) -> Pitch { @pitches[@pitches.size - 1] }
 
+// Whether these pitches can be sung in the first spots.
+spec fn can_begin(pitches: [Pitch], spots: [Spot], leap: Leap) -> Bool {
+  pitches.size <= spots.size
+    and (every i in 0..pitches.size { spots[i].choices.has(pitches[i]) })
+    and (every i in 1..pitches.size { can_step(pitches[i - 1], pitches[i], spots[i], leap) })
+}
+
+spec fn is_answer(pitches: [Pitch], spots: [Spot], leap: Leap, is_loop: Bool) -> Bool {
+  pitches.size == spots.size
+    and can_begin(pitches, spots, leap)
+    and (not is_loop or pitches.is_empty() or leap.allows(pitches[pitches.size - 1], pitches[0]))
+}
+
 // If `is_loop`, the leap limit also covers the way from the last note back to the first.
 pub fn best_pitches(spots: [Spot], leap: Leap, is_loop: Bool) -> List<Pitch>? {
+  claim if result is some(pitches) { is_answer(pitches, spots, leap, is_loop) }
+
+  // It gives up only if there's no answer at all.
+  claim every pitches: List<Pitch> {
+    if is_answer(pitches, spots, leap, is_loop) { result is not none }
+  }
+
   opening = spots.first() else return []
   best = try routes(spots, spots.size, leap, opening.choices).min_by(route => route.cost)
   if not is_loop or leap.allows(best.last(), best.pitches[0]) { return best.pitches }
 
   // The ends are too far apart. Which endings will do depends on the first pitch, so try each.
   var loops = List<Route>()
-  for first in opening.choices {
+  for at, first in opening.choices {
+    invariant every route in loops { is_answer(route.pitches, spots, leap, true) }
+    invariant every pitches: List<Pitch> {
+      if is_answer(pitches, spots, leap, true) and opening.choices[..at].has(pitches[0]) {
+        loops.size > 0
+      }
+    }
+
     loops.extend(
       routes(spots, spots.size, leap, [first]).filter(it => leap.allows(it.last(), first))
     )
@@ -30,7 +57,21 @@ pub fn best_pitches(spots: [Spot], leap: Leap, is_loop: Bool) -> List<Pitch>? {
 
 // The best route through the first `count` spots, for each pitch that one can end on.
 fn routes(spots: [Spot], count: Int, leap: Leap, firsts: [Pitch]) -> List<Route> {
-  if count <= 1 {
+  require 1 <= count <= spots.size
+  proved require every first in firsts { spots[0].choices.has(first) }
+  claim every route in result {
+    route.pitches.size == count
+      and firsts.has(route.pitches[0])
+      and can_begin(route.pitches, spots, leap)
+  }
+
+  claim every pitches: List<Pitch> {
+    if pitches.size >= count and firsts.has(pitches[0]) and can_begin(pitches, spots, leap) {
+      any route in result { route.last() == pitches[count - 1] }
+    }
+  }
+
+  if count == 1 {
     return firsts.map(first => Route { pitches: [first], cost: pitch_cost(spots[0].wish, first) })
   }
 
@@ -40,6 +81,13 @@ fn routes(spots: [Spot], count: Int, leap: Leap, firsts: [Pitch]) -> List<Route>
 }
 
 fn best_route_to(to: Pitch, so_far: [Route], before: Wish, spot: Spot, leap: Leap) -> Route? {
+  claim (result is none) == every route in so_far { not can_step(route.last(), to, spot, leap) }
+  claim if result is some(found) {
+    any route in so_far {
+      can_step(route.last(), to, spot, leap) and found.pitches == route.pitches + [to]
+    }
+  }
+
   var best: (Int, Int)? = none
   for i, route in so_far {
     if not can_step(route.last(), to, spot, leap) { continue }

@@ -83,8 +83,13 @@ pub fn Song.with_limits(self, limits: Limits) -> Song? {
   Song { tune: try compose(limits, @tune.line, @style, @pins()), style: @style }
 }
 
-// Pins or frees each note that sounds in any slot from `first` to `last`.
+// Pins or frees each note that sounds in any slot from `first` to `last`, and moves none.
 pub fn Song.with_pins(self, first: Int, last: Int, is_pinned: Bool) -> Song {
+  claim result.tune.notes.size == @tune.notes.size
+  claim every i in 0..@tune.notes.size {
+    Note { ..result.tune.notes[i], is_pinned } == Note { ..@tune.notes[i], is_pinned }
+  }
+
   notes = @tune.notes.map(note => {
     if note.start <= last and first < note.end() { Note { ..note, is_pinned } } else { note }
   })

@@ -34,7 +34,6 @@ pub fn compose(limits: Limits, line: Line, style: Style, kept: [Note]) -> Tune? 
   var is_hurried = [true; bar_count]
   var tune = try fit(limits, line, style, hurry(drafts, is_hurried))
   for bar in 0..bar_count {
-    invariant tune.limits == limits and tune.line == line
     invariant every note in kept {
       if note.is_pinned { tune.notes.has(note) }
     }

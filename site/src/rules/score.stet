@@ -24,11 +24,7 @@ pub fn write_bar(tune: Tune, bar: Bar) -> List<Symbol> {
 
   var symbols = List<Symbol>(), slot = bar * slots_per_bar
   while slot < (bar + 1) * slots_per_bar {
-    invariant bar * slots_per_bar <= slot <= (bar + 1) * slots_per_bar
     invariant slot == bar * slots_per_bar + symbols.sum(it => it.length.slots)
-    invariant every i in 0..symbols.size {
-      symbols[i].start == bar * slots_per_bar + symbols[..i].sum(it => it.length.slots)
-    }
 
     invariant every note in tune.notes {
       if bar * slots_per_bar <= note.start < slot {

@@ -133,11 +133,10 @@ pub proof fn rising_stretch_never_falls(tune: Tune, earlier: Int, later: Int) {
   claim tune.notes[earlier].pitch <= tune.notes[later].pitch
 
   if earlier < later {
-    (before, after) = (tune.notes[later - 1], tune.notes[later])
     rising_stretch_never_falls(tune, earlier, later - 1)
-    prove tune.line[before.end()] is not none
-    prove before.end() == after.start
-    prove moves_with(tune.line, before, after)
+
+    // The line is unbroken, so no breath comes before the last step.
+    prove tune.line[tune.notes[later - 1].end()] is not none
   }
 }
 

@@ -55,3 +55,10 @@ test "the help opens and closes" {
   tab.click("Back to the sky")
   expect not tab.is_visible("Play or stop")
 }
+
+test "an open menu keeps its own keys" {
+  tab = open_tab("/")
+  tab.click("Bar 1: C major")
+  tab.press_in("E minor", "space")
+  expect tab.is_visible("Bar 1: E minor") and tab.is_visible("Play")
+}

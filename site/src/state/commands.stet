@@ -24,6 +24,9 @@ var listener = Listener()
 
 pub fn hear(event: KeyEvent) {
   if event.key == "Escape" { return pen.cancel() }
+
+  // An open menu needs Space for picking its items.
+  if not Window.find("[role=menu]", "role").is_empty() { return }
   order = @listener.press(event, @all) else return
   match order {
     :play => if not event.repeat { player.toggle() }

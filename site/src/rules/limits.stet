@@ -40,3 +40,7 @@ pub table Voice | label: Str | low: Pitch | high: Pitch {
 pub fn Limits.voice(self) -> Voice? {
   Voice.all.first_where(it => it.low == @low and it.high == @high)
 }
+
+// From middle C, the leaps reach up to D, E, F, G, A and the next C.
+expect Leap.all.map(leap => [15, 16, 17, 18, 19, 20, 21, 22].count(to => leap.allows(14, to)))
+  == [1, 2, 3, 4, 5, 7]

@@ -1,3 +1,4 @@
+import ./flights { opening_song }
 import ./line { empty_line }
 
 // Draws through points that are given as a slot and a height.
@@ -27,4 +28,25 @@ test "the next stroke keeps a breath, unless it starts on the line" {
   first = drawn([(0, 100), (3, 100)])
   expect opening(drawn([(3, 700), (6, 700)], over: first)) == "100 100 100 - 700 700 -"
   expect opening(drawn([(2, 700), (6, 700)], over: first)) == "100 100 700 700 700 700 -"
+}
+
+data Gesture { tool: Tool, from: Point, through: Point, to: Point }
+
+test "whatever is done, only the Pin tool changes a pin, and only pins refuse a stroke" (
+  gestures: [Gesture; 5],
+) {
+  set_time_limit(120s)
+  var before = opening_song().with_pins(4, 8, true)
+  for gesture in gestures {
+    var stroke = Stroke(gesture.tool, gesture.from)
+    stroke.move_to(gesture.through)
+    stroke.move_to(gesture.to)
+    after = stroke.applied_to(before) else {
+      expect before.pins().any(it => it.pitch != before.pins()[0].pitch)
+      continue
+    }
+
+    expect gesture.tool == :pin or after.pins() == before.pins()
+    before = after
+  }
 }

@@ -76,3 +76,13 @@ fn Course.handle(self, slot: Int, side: F64) -> Text {
 }
 
 fn point(x: F64, y: F64) -> Text { "{x.to_fixed(1)},{y.to_fixed(1)}" }
+
+test "the curve meets each height, and only rises between two that rise" (drawn: Line) {
+  course = Course(drawn)
+  for slot in 1..slot_count {
+    (some(from), some(to)) = (drawn[slot - 1], drawn[slot]) else continue
+    ys = [1.0, 0.75, 0.5, 0.25, 0.0].map(back => course.y_at(F64(slot) - back))
+    expect ys[0] == y_of_height(from) and ys[4] == y_of_height(to)
+    for i in 1..5 { expect (ys[i] < ys[i - 1]) == (to > from) }
+  }
+}

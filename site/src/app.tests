@@ -40,3 +40,11 @@ test "it survives being used at random" {
   set_time_limit(120s)
   open_tab("/").run_random_steps(80)
 }
+
+test "the lanes above a hill are its chord's notes" {
+  tab = open_tab("/")
+  expect tab.count(css(".lane[d^='M230 ']")) == 5
+
+  // The second hill is G major, and these are the rows of B3, D4, G4, B4 and D5.
+  for y in [311, 259, 179, 127, 74] { expect tab.count(css(".lane[d^='M230 {y}']")) == 1 }
+}

@@ -97,3 +97,24 @@ test "pressing a bar of the staff plays from there" {
   expect sung() == "B4 C5"
   expect tab.attribute(css(".symbol.current"), "transform") == "translate(870)"
 }
+
+test "each hill's chord is played beneath its bar" {
+  tab = at_120()
+  tab.click("Play")
+  wait(15.7s)
+  tones = Speaker.play.calls.map(call => call.args.tone)
+  bass = tones.filter(it => it.part == :bass).map(it => pitch_name(it.pitch))
+  expect bass.join(" ") == "C2 G2 G2 D3 A2 E3 F2 C3 C2 G2 F2 C3 G2 D3 C2 G2"
+  strings = tones.filter(it => it.part == :strings).map(it => pitch_name(it.pitch))
+  expect strings[..6].join(" ") == "E3 G3 C4 D3 G3 B3"
+}
+
+test "the canyon swings its eighths" {
+  tab = at_120()
+  tab.click("Canyon")
+  tab.click("Play the chords")
+  tab.click("Play")
+  wait(1s)
+  starts = Speaker.play.calls.map(call => call.args.start)
+  expect starts.map(it => (it - starts[0]).to_fixed(2)) == ["0.00", "0.50", "0.83", "1.00"]
+}

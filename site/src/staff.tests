@@ -37,3 +37,10 @@ test "a low voice is written in the bass clef" {
   expect written(tab, 1).starts_with("quarter C3")
     and head_place(tab, 0).starts_with("translate(0 4)")
 }
+
+test "each length of rest has its own sign" {
+  tab = open_tab("/")
+  expect tab.count(sign(15, ".eighth-rest")) == 1 and tab.count(sign(62, ".quarter-rest")) == 1
+  tab.click("Clear")
+  expect tab.count(css(".whole-rest")) == 8
+}

@@ -34,6 +34,7 @@ test "Clear leaves only the pinned notes" {
   pin(tab, 36, 36)
   tab.click("Clear")
   expect melody(tab) == "E" and tab.is_disabled("Clear")
+  expect tab.count(css(`.held[x="780"][width="80"]`)) == 1
 }
 
 test "erasing leaves a rest, and bending moves a note" {

@@ -30,12 +30,14 @@ pub view ClefSign(clef: Clef) {
 
 pub view Rest(length: Length) {
   match length {
-    :whole => <rect x="65" y="-8" width="11" height="4.5"/>
-    :half | :dotted_half => <rect x="-5" y="-4.5" width="11" height="4.5"/>
-    :quarter
-      | :dotted_quarter => <path d="M-2-12L4-5Q-2 0 4 6Q-3 4 0 12Q-8 2 1 3.5L-4-2.5Q2-6-2-12z"/>
+    :whole => <rect class="whole-rest" x="65" y="-8" width="11" height="4.5"/>
+    :half | :dotted_half => <rect class="half-rest" x="-5" y="-4.5" width="11" height="4.5"/>
+    :quarter | :dotted_quarter => <path
+      class="quarter-rest"
+      d="M-2-12L4-5Q-2 0 4 6Q-3 4 0 12Q-8 2 1 3.5L-4-2.5Q2-6-2-12z"
+    />
     :eighth => {
-      <path class="curl" d="M-3-3Q1-1 4-6L0 8"/>
+      <path class="curl eighth-rest" d="M-3-3Q1-1 4-6L0 8"/>
       <circle cx="-2" cy="-4.5" r="2.3"/>
     }
   }

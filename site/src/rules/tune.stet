@@ -34,13 +34,15 @@ pub type Tune {
     }
   }
   // Within a phrase, the tune never steps against the line.
-  claim every i in 1..@notes.size { moves_with(@line, @notes[i - 1], @notes[i]) }
-
-fn moves_with(line: Line, before: Note, after: Note) -> Bool {
-  if before.end() < after.start { return true }
-  (some(from), some(to)) = (line[before.start], line[after.start]) else return false
-  (to < from or after.pitch >= before.pitch) and (to > from or after.pitch <= before.pitch)
-}
+  claim every i in 1..@notes.size {
+    (before, after) = (@notes[i - 1], @notes[i])
+    if before.end() == after.start
+        and @line[before.start] is some(from)
+        and @line[after.start] is some(to) {
+      (if after.pitch < before.pitch { to < from })
+        and (if after.pitch > before.pitch { to > from })
+    }
+  }
 
 pub fn Tune.silent(limits: Limits) -> Tune { Tune { limits, line: empty_line, notes: [] } }
 
@@ -91,6 +93,12 @@ fn covers_line(line: Line, notes: [Note]) -> Bool {
   }
 
   true
+}
+
+fn moves_with(line: Line, before: Note, after: Note) -> Bool {
+  if before.end() < after.start { return true }
+  (some(from), some(to)) = (line[before.start], line[after.start]) else return false
+  (to < from or after.pitch >= before.pitch) and (to > from or after.pitch <= before.pitch)
 }
 
 fn is_singable(limits: Limits, notes: [Note]) -> Bool {

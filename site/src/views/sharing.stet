@@ -69,7 +69,7 @@ action keep_guest() {
 }
 
 pub view GuestNotice() {
-  <div class="alert row">
+  <div class="alert warning row">
     "This is a shared tune. Changes to it aren't saved unless you keep it."
     <button class="small" on.click={keep_guest()}>"Keep it"</button>
     if notebook.has_own {

@@ -92,7 +92,7 @@ view Band(from: Int, to: Int, ...rect) {
 
 view Invitation() {
   <g class="invitation">
-    <text x="76" y="112">"Draw a flight across the sky"</text>
+    <text x="76" y="104">"Draw a flight across the sky"</text>
     <path d="M76 270C170 270 190 150 270 150S380 250 460 240S600 110 690 130"/>
   </g>
 }

@@ -1,4 +1,5 @@
 import ./flights { opening_song }
+import ./helpers { can_be_sung }
 import ./line { empty_line }
 
 // Draws through points that are given as a slot and a height.
@@ -32,17 +33,25 @@ test "the next stroke keeps a breath, unless it starts on the line" {
 
 data Gesture { tool: Tool, from: Point, through: Point, to: Point }
 
-test "whatever is done, only the Pin tool changes a pin, and only pins refuse a stroke" (
+test "whatever is done, only the Pin tool changes a pin, and a refused stroke has no tune" (
   gestures: [Gesture; 5],
 ) {
   set_time_limit(120s)
   var before = opening_song().with_pins(4, 8, true)
+
+  // With pins that are far apart, refusals are common.
+  if each(false, true) {
+    before = before.with_pins(36, 36, true).with_pins(56, 56, true)
+  }
+
   for gesture in gestures {
     var stroke = Stroke(gesture.tool, gesture.from)
     stroke.move_to(gesture.through)
     stroke.move_to(gesture.to)
     after = stroke.applied_to(before) else {
       expect before.pins().any(it => it.pitch != before.pins()[0].pitch)
+      wanted = before.around_pins(stroke.line_for(before))
+      expect not can_be_sung(before.tune.limits, wanted, before.pins())
       continue
     }
 

@@ -66,7 +66,7 @@ fn is_same_around(note: Note, before: Line, after: Line) -> Bool {
 pub fn Song.with_style(self, style: Style) -> Song? {
   claim if result is some(after) { keeps_pins(self, after) }
   claim if result is some(after) {
-    after.tune.limits == @tune.limits and after.tune.line == @tune.line
+    after.style == style and after.tune.limits == @tune.limits and after.tune.line == @tune.line
   }
 
   if style == @style { return self }
@@ -76,7 +76,7 @@ pub fn Song.with_style(self, style: Style) -> Song? {
 pub fn Song.with_limits(self, limits: Limits) -> Song? {
   claim if result is some(after) { keeps_pins(self, after) }
   claim if result is some(after) {
-    after.tune.limits == limits and after.tune.line == @tune.line
+    after.style == @style and after.tune.limits == limits and after.tune.line == @tune.line
   }
 
   if limits == @tune.limits { return self }
@@ -85,9 +85,16 @@ pub fn Song.with_limits(self, limits: Limits) -> Song? {
 
 // Pins or frees each note that sounds in any slot from `first` to `last`, and moves none.
 pub fn Song.with_pins(self, first: Int, last: Int, is_pinned: Bool) -> Song {
-  claim result.tune.notes.size == @tune.notes.size
+  claim never panics
+  claim result.style == @style and result.tune.limits == @tune.limits
+  claim result.tune.line == @tune.line and result.tune.notes.size == @tune.notes.size
   claim every i in 0..@tune.notes.size {
     Note { ..result.tune.notes[i], is_pinned } == Note { ..@tune.notes[i], is_pinned }
+  }
+
+  claim every i, note in @tune.notes {
+    is_swept = note.start <= last and note.end() > first
+    result.tune.notes[i].is_pinned == if is_swept { is_pinned } else { note.is_pinned }
   }
 
   notes = @tune.notes.map(note => {
@@ -101,6 +108,12 @@ pub fn Song.with_pins(self, first: Int, last: Int, is_pinned: Bool) -> Song {
 // The next variation that sounds different, or none if a few tries don't find one.
 pub fn Song.varied(self) -> Song? {
   claim if result is some(after) { keeps_pins(self, after) }
+  claim if result is some(after) {
+    after.tune.notes != @tune.notes
+      and after.tune.limits == @tune.limits
+      and after.tune.line == @tune.line
+      and after.style == Style { ..@style, variation: after.style.variation }
+  }
 
   var style = @style
   for _ in 0..30 {

@@ -1,4 +1,4 @@
-// A line and the notes that were fitted to it. The brief's rules are claims on this type, so
+// A line and the notes that were fitted to it. The brief's rules are a claim on this type, so
 // nothing that breaks one can be shown, played or saved.
 import ./limits { Limits }
 import ./line { Line, Slot, empty_line, max_height, slot_count, slots_per_bar }
@@ -10,44 +10,75 @@ pub type Tune {
   pub readonly line: Line,
   pub readonly notes: List<Note>,
 }
-  // Notes come one at a time, and each lies inside one bar.
-  claim every later in 0..@notes.size {
-    every earlier in 0..later { @notes[earlier].end() <= @notes[later].start }
-  }
-  claim every note in @notes {
-    note.start / slots_per_bar == (note.end() - 1) / slots_per_bar
-  }
-  // There's a note wherever the line is drawn, and silence wherever it isn't.
-  claim every slot in 0..slot_count {
-    (@line[slot] is not none) == (any note in @notes { note.covers(slot) })
-  }
-  // Every note is within the range.
-  claim every note in @notes { @limits.low <= note.pitch <= @limits.high }
-  // No leap is over the limit, even across a breath, or as the loop comes round.
-  claim every i in 1..@notes.size {
-    semitones_between(@notes[i - 1].pitch, @notes[i].pitch) <= @limits.leap.semitones
-  }
-  claim if @limits.covers_repeat and @notes.size > 0 {
-    (first, last) = (@notes[0], @notes[@notes.size - 1])
-    if first.start < slots_per_bar and last.end() > slot_count - slots_per_bar {
-      semitones_between(last.pitch, first.pitch) <= @limits.leap.semitones
+  claim keeps_rules(@limits, @line, @notes)
+
+pub spec fn keeps_rules(limits: Limits, line: Line, notes: [Note]) -> Bool {
+  fits_line(notes, line)
+    and fills_line(notes, line)
+    and stays_in_range(notes, limits)
+    and limits_leaps(notes, limits)
+    and follows_line(notes, line)
+}
+
+// Notes come one at a time, each lies inside one bar, and none sounds where the pen was lifted.
+pub spec fn fits_line(notes: [Note], line: Line) -> Bool {
+  (every later in 0..notes.size {
+    every earlier in 0..later { notes[earlier].end() <= notes[later].start }
+  })
+    and (every note in notes {
+      note.start / slots_per_bar == (note.end() - 1) / slots_per_bar
+    })
+    and (every note in notes {
+      every slot in 0..slot_count {
+        if note.covers(slot) { line[slot] is not none }
+      }
+    })
+}
+
+// There's a note wherever the line is drawn.
+pub spec fn fills_line(notes: [Note], line: Line) -> Bool {
+  every slot in 0..slot_count {
+    if line[slot] is not none {
+      any note in notes { note.covers(slot) }
     }
   }
-  // Within a phrase, the tune never steps against the line.
-  claim every i in 1..@notes.size {
-    (before, after) = (@notes[i - 1], @notes[i])
+}
+
+pub spec fn stays_in_range(notes: [Note], limits: Limits) -> Bool {
+  every note in notes { limits.low <= note.pitch <= limits.high }
+}
+
+// No leap is over the limit, even across a breath, or as the loop comes round.
+pub spec fn limits_leaps(notes: [Note], limits: Limits) -> Bool {
+  if notes.is_empty() { return true }
+  (first, last) = (notes[0], notes[notes.size - 1])
+  comes_round = first.start < slots_per_bar and last.end() > slot_count - slots_per_bar
+  (every i in 1..notes.size {
+    semitones_between(notes[i - 1].pitch, notes[i].pitch) <= limits.leap.semitones
+  })
+    and (if limits.covers_repeat and comes_round {
+      semitones_between(last.pitch, first.pitch) <= limits.leap.semitones
+    })
+}
+
+// Within a phrase, the tune never steps against the line.
+pub spec fn follows_line(notes: [Note], line: Line) -> Bool {
+  every i in 1..notes.size {
+    (before, after) = (notes[i - 1], notes[i])
     if before.end() == after.start
-        and @line[before.start] is some(from)
-        and @line[after.start] is some(to) {
+        and line[before.start] is some(from)
+        and line[after.start] is some(to) {
       (if after.pitch < before.pitch { to < from })
         and (if after.pitch > before.pitch { to > from })
     }
   }
+}
 
 pub fn Tune.silent(limits: Limits) -> Tune { Tune { limits, line: empty_line, notes: [] } }
 
 // Returns none if the notes would break a rule.
 pub fn Tune.checked(limits: Limits, line: Line, notes: [Note]) -> Tune? {
+  claim (result is not none) == keeps_rules(limits, line, notes)
   claim if result is some(tune) {
     tune.limits == limits and tune.line == line and tune.notes == notes
   }

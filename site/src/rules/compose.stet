@@ -3,11 +3,13 @@ import ./limits { Limits }
 import ./line { Line, Slot, bar_count, max_height, slot_count, slots_per_bar }
 import ./note { Note }
 import ./pitch { Pitch }
-import ./rhythm { Span, choose_rhythm }
-import ./search { Spot, best_pitches }
+import ./rhythm { Span, choose_rhythm, divides }
+import ./search { Spot, best_pitches, is_answer }
 import ./style { Style }
 import ./taste { Ending, Wish }
-import ./tune { Tune, closes_loop }
+import ./tune { Tune, closes_loop, fits_line, keeps_rules }
+
+part proofs/compose
 
 // A note that's waiting for its pitch. `kept` is the note that was there before, if it stays.
 data Draft { span: Span, kept: Note? = none }
@@ -16,27 +18,46 @@ fn Draft.pin(self) -> Note? {
   if @kept is some(note) and note.is_pinned { note } else { none }
 }
 
+pub spec fn has_pins(tune: Tune, notes: [Note]) -> Bool {
+  every note in notes {
+    if note.is_pinned { tune.notes.has(note) }
+  }
+}
+
 // The notes in `kept` keep their rhythm where they can, and the pinned ones always keep
 // everything. Returns none if the pins leave no way to keep the rules.
 pub fn compose(limits: Limits, line: Line, style: Style, kept: [Note]) -> Tune? {
+  proved require fits_line(kept, line)
   claim if result is some(tune) { tune.limits == limits and tune.line == line }
-  claim if result is some(tune) {
-    every note in kept {
-      if note.is_pinned { tune.notes.has(note) }
-    }
+  claim if result is some(tune) { has_pins(tune, kept) }
+
+  // It gives up only if no tune at all, in any rhythm, has this line and these pins.
+  claim every tune: Tune {
+    if tune.limits == limits and tune.line == line and has_pins(tune, kept) { result is not none }
   }
 
+  // With nothing pinned there's always a tune, if only a chant on one note.
+  claim if kept.all(note => not note.is_pinned) { result is not none }
+
   drafts = draft_rhythm(line, style, kept)
+  proof chant_can_sing(drafts, limits, line)
   if fit(limits, line, style, drafts) is some(tune) { return tune }
 
   // A pin may be too far to reach in so few notes. So break every bar into eighths, and then give
   // each bar its rhythm back if it can do without them.
   var is_hurried = [true; bar_count]
-  var tune = try fit(limits, line, style, hurry(drafts, is_hurried))
-  for bar in 0..bar_count {
-    invariant every note in kept {
-      if note.is_pinned { tune.notes.has(note) }
+  quickest = hurry(drafts, is_hurried)
+  prove every other: Tune {
+    if other.limits == limits and other.line == line and has_pins(other, kept) {
+      any pitches: List<Pitch> { can_sing(quickest, pitches, limits, line) }
     }
+  } by {
+    eighths_can_sing(other, quickest)
+  }
+
+  var tune = try fit(limits, line, style, quickest)
+  for bar in 0..bar_count {
+    invariant has_pins(tune, kept)
 
     is_hurried[bar] = false
     match fit(limits, line, style, hurry(drafts, is_hurried)) {
@@ -49,12 +70,21 @@ pub fn compose(limits: Limits, line: Line, style: Style, kept: [Note]) -> Tune? 
 }
 
 fn draft_rhythm(line: Line, style: Style, kept: [Note]) -> List<Draft> {
+  proved require fits_line(kept, line)
+  claim is_drafted(result, line, slot_count)
   claim every note in kept {
     any draft in result { draft.kept == note }
   }
 
+  claim every draft in result {
+    if draft.kept is some(note) { kept.has(note) }
+  }
+
   var drafts = List<Draft>(), slot = 0
-  for note in kept {
+  for at, note in kept {
+    invariant slot == if at == 0 { 0 } else { kept[at - 1].end() }
+    invariant is_drafted(drafts, line, slot)
+
     drafts.extend(new_drafts(line, slot, note.start, style))
     drafts.push(Draft { span: Span { start: note.start, length: note.length }, kept: note })
     slot = note.end()
@@ -64,33 +94,62 @@ fn draft_rhythm(line: Line, style: Style, kept: [Note]) -> List<Draft> {
 }
 
 fn new_drafts(line: Line, from: Int, to: Int, style: Style) -> List<Draft> {
+  proved require 0 <= from <= to <= slot_count
+  claim is_drafted_between(result, line, from, to)
+  claim every draft in result { draft.kept is none }
+
   choose_rhythm(line, from, to, style.pace, style.variation).map(span => Draft { span })
 }
 
-fn hurry(drafts: [Draft], is_hurried: [Bool]) -> List<Draft> {
+fn hurry(drafts: [Draft], is_hurried: [Bool; bar_count]) -> List<Draft> {
+  claim every line: Line {
+    if is_drafted(drafts, line, slot_count) { is_drafted(result, line, slot_count) }
+  }
+
   claim every draft in drafts {
     if draft.pin() is not none { result.has(draft) }
   }
 
+  claim every draft in result {
+    is_eighth = draft.pin() is none and draft.span.length == :eighth
+    is_eighth or (drafts.has(draft) and not is_split(draft, is_hurried))
+  }
+
   var hurried = List<Draft>()
-  for draft in drafts {
-    if draft.pin() is none and is_hurried[draft.span.start / slots_per_bar] {
-      hurried.extend(eighths(draft.span))
-    } else {
-      hurried.push(draft)
+  for at, draft in drafts {
+    invariant every line: Line {
+      if is_drafted(drafts, line, slot_count) {
+        is_drafted(hurried, line, if at == 0 { 0 } else { drafts[at - 1].span.end() })
+      }
+    }
+
+    spec before = hurried
+    parts: List<Draft> = if is_split(draft, is_hurried) { eighths(draft.span) } else { [draft] }
+    hurried.extend(parts)
+    prove every line: Line {
+      if is_drafted(drafts, line, slot_count) { is_drafted(hurried, line, draft.span.end()) }
+    } by {
+      parts_follow(before, parts, drafts, at, line)
     }
   }
 
   hurried
 }
 
+fn is_split(draft: Draft, is_hurried: [Bool; bar_count]) -> Bool {
+  draft.pin() is none and is_hurried[draft.span.start / slots_per_bar]
+}
+
 fn eighths(span: Span) -> List<Draft> {
+  claim are_eighths_of(result, span)
+
   List.filled_by(span.length.slots, i => Draft {
     span: Span { start: span.start + i, length: :eighth },
   })
 }
 
 fn fit(limits: Limits, line: Line, style: Style, drafts: [Draft]) -> Tune? {
+  proved require is_drafted(drafts, line, slot_count)
   claim if result is some(tune) { tune.limits == limits and tune.line == line }
   claim if result is some(tune) {
     every draft in drafts {
@@ -98,12 +157,28 @@ fn fit(limits: Limits, line: Line, style: Style, drafts: [Draft]) -> Tune? {
     }
   }
 
+  claim every pitches: List<Pitch> {
+    if can_sing(drafts, pitches, limits, line) { result is not none }
+  }
+
   (some(first), some(last)) =
     (drafts.first(), drafts.last()) else return Tune.checked(limits, line, [])
   is_loop = limits.covers_repeat and closes_loop(first.span.start, last.span.end())
   spots = List.filled_by(drafts.size, i => spot_for(limits, line, style, drafts, i))
+  prove every answer: List<Pitch> {
+    can_sing(drafts, answer, limits, line)
+      == (are_pins_in_range(drafts, limits) and is_answer(answer, spots, limits.leap, is_loop))
+  } by {
+    spots_ask_the_same(drafts, spots, answer, limits, line, is_loop)
+  }
+
   pitches = try best_pitches(spots, limits.leap, is_loop)
-  Tune.checked(limits, line, List.filled_by(drafts.size, i => drafts[i].sung_at(pitches[i])))
+  notes = List.filled_by(drafts.size, i => drafts[i].sung_at(pitches[i]))
+  prove if can_sing(drafts, pitches, limits, line) { keeps_rules(limits, line, notes) } by {
+    singing_keeps_rules(drafts, pitches, notes, limits, line)
+  }
+
+  Tune.checked(limits, line, notes)
 }
 
 fn Draft.sung_at(self, pitch: Pitch) -> Note {
@@ -111,6 +186,10 @@ fn Draft.sung_at(self, pitch: Pitch) -> Note {
 }
 
 fn spot_for(limits: Limits, line: Line, style: Style, drafts: [Draft], index: Int) -> Spot {
+  proved require is_drafted(drafts, line, slot_count) and 0 <= index < drafts.size
+  claim never panics
+  claim is_spot_for(result, drafts, index, limits, line)
+
   draft = drafts[index]
   height = drawn_height(line, draft.span.start)
   follows_breath = index == 0 or drafts[index - 1].span.end() < draft.span.start

@@ -16,6 +16,42 @@ pub data Span { start: Slot, length: Length }
 
 pub fn Span.end(self) -> Int { @start + @length.slots }
 
+pub spec fn Span.covers(self, slot: Int) -> Bool { @start <= slot < @end() }
+
+// Each drawn slot from `from` up to `to` is in just one span, and no other slot is in any. The
+// spans are in order, and none crosses a bar line.
+pub spec fn divides(spans: [Span], line: Line, from: Int, to: Int) -> Bool {
+  (every later in 0..spans.size {
+    every earlier in 0..later { spans[earlier].end() <= spans[later].start }
+  })
+    and (every span in spans {
+      from <= span.start and span.end() <= to and lies_on(span, line)
+    })
+    and (every slot in 0..slot_count {
+      if from <= slot < to and line[slot] is not none {
+        any span in spans { span.covers(slot) }
+      }
+    })
+}
+
+pub spec fn lies_on(span: Span, line: Line) -> Bool {
+  span.start / slots_per_bar == (span.end() - 1) / slots_per_bar and every slot in 0..slot_count {
+    if span.covers(slot) { line[slot] is not none }
+  }
+}
+
+pub proof fn divisions_join(
+  first: [Span],
+  second: [Span],
+  line: Line,
+  from: Int,
+  at: Int,
+  to: Int,
+) {
+  require from <= at <= to and divides(first, line, from, at) and divides(second, line, at, to)
+  claim divides(first + second, line, from, to)
+}
+
 data Division { spans: List<Span> = [], cost: Int = 0 }
 
 // Divides whatever is drawn from `from` up to `to` into notes.
@@ -26,8 +62,16 @@ pub fn choose_rhythm(
   pace: Pace,
   variation: Variation,
 ) -> List<Span> {
+  proved require 0 <= from <= to <= slot_count
+  claim divides(result, line, from, to)
+
   var spans = List<Span>(), start = from
   for slot in from..to {
+    invariant from <= start <= slot and divides(spans, line, from, start)
+    invariant every it in start..slot { line[it] is not none }
+    invariant start == slot
+      or (slot < to and line[slot] is not none and start / slots_per_bar == slot / slots_per_bar)
+
     if line[slot] is none {
       start = slot + 1
     } else if slot + 1 == to or (slot + 1) % slots_per_bar == 0 or line[slot + 1] is none {
@@ -41,9 +85,16 @@ pub fn choose_rhythm(
 
 // Divides an unbroken stretch of one bar.
 fn divide(line: Line, from: Int, to: Int, pace: Pace, variation: Variation) -> List<Span> {
+  proved require 0 <= from < to <= slot_count and from / slots_per_bar == (to - 1) / slots_per_bar
+  proved require every slot in from..to { line[slot] is not none }
+  claim divides(result, line, from, to)
+
   // best[n] is the cheapest division of the first n slots.
   var best: List<Division> = [Division {}]
-  for end in from + 1..=to {
+  for end in from + 1..to + 1 {
+    invariant best.size == end - from
+    invariant every n in 0..best.size { divides(best[n].spans, line, from, from + n) }
+
     options = Length.all.filter(length => length.slots <= end - from).map(length => {
       span = Span { start: end - length.slots, length }
       before = best[span.start - from]

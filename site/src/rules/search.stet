@@ -18,7 +18,7 @@ spec fn can_begin(pitches: [Pitch], spots: [Spot], leap: Leap) -> Bool {
     and (every i in 1..pitches.size { can_step(pitches[i - 1], pitches[i], spots[i], leap) })
 }
 
-spec fn is_answer(pitches: [Pitch], spots: [Spot], leap: Leap, is_loop: Bool) -> Bool {
+pub spec fn is_answer(pitches: [Pitch], spots: [Spot], leap: Leap, is_loop: Bool) -> Bool {
   pitches.size == spots.size
     and can_begin(pitches, spots, leap)
     and (not is_loop or pitches.is_empty() or leap.allows(pitches[pitches.size - 1], pitches[0]))

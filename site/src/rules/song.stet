@@ -1,6 +1,6 @@
 // A tune with its style, and the ways to change one. A change returns none if the pinned notes
 // leave no way to keep the rules.
-import ./compose { compose }
+import ./compose { compose, has_pins }
 import ./limits { Limits, Voice }
 import ./line { Line, slot_count }
 import ./note { Note }
@@ -25,12 +25,19 @@ pub fn Song.is_pinned_at(self, slot: Int) -> Bool {
 
 // Each pinned note is still there, with its pitch, its place, its length and its pin.
 pub spec fn keeps_pins(before: Song, after: Song) -> Bool {
-  every note in before.tune.notes {
-    if note.is_pinned { after.tune.notes.has(note) }
+  has_pins(after.tune, before.tune.notes)
+}
+
+// Whether any tune at all has these limits, this line and the song's pins.
+pub spec fn Song.has_tune_for(self, limits: Limits, line: Line) -> Bool {
+  any tune: Tune {
+    tune.limits == limits and tune.line == line and has_pins(tune, @tune.notes)
   }
 }
 
 pub fn Song.redrawn(self, drawn: Line) -> Song? {
+  claim (result is not none) == @has_tune_for(@tune.limits, @around_pins(drawn))
+  claim if @pins().is_empty() { result is not none }
   claim if result is some(after) { keeps_pins(self, after) }
   claim if result is some(after) { after.tune.limits == @tune.limits and after.style == @style }
 
@@ -64,6 +71,7 @@ fn is_same_around(note: Note, before: Line, after: Line) -> Bool {
 }
 
 pub fn Song.with_style(self, style: Style) -> Song? {
+  claim result is not none
   claim if result is some(after) { keeps_pins(self, after) }
   claim if result is some(after) {
     after.style == style and after.tune.limits == @tune.limits and after.tune.line == @tune.line
@@ -74,6 +82,8 @@ pub fn Song.with_style(self, style: Style) -> Song? {
 }
 
 pub fn Song.with_limits(self, limits: Limits) -> Song? {
+  claim (result is not none) == @has_tune_for(limits, @tune.line)
+  claim if @pins().is_empty() { result is not none }
   claim if result is some(after) { keeps_pins(self, after) }
   claim if result is some(after) {
     after.style == @style and after.tune.limits == limits and after.tune.line == @tune.line

@@ -29,11 +29,25 @@ pub type Stroke {
 }
 
 pub fn Stroke.new(tool: Tool, from: Point) -> Stroke {
+  claim result.tool == tool and result.from == from and result.to == from
+  claim every height in result.trail { height == from.height }
+
   Stroke { tool, from, to: from, trail: [from.height; slot_count] }
 }
 
 // A quick hand skips slots between two events, so those are filled in along a straight line.
 pub fn Stroke.move_to(edit self, next: Point) {
+  claim @to == next and @from == old @from and @tool == old @tool
+
+  // Each slot whose middle the pen passes takes the pen's height there, and the others keep theirs.
+  claim every slot in 0..slot_count {
+    if passes(old @to, next, middle_tick(slot)) {
+      is_on_way(old @to, next, middle_tick(slot), @trail[slot])
+    } else {
+      @trail[slot] == (old @trail)[slot]
+    }
+  }
+
   (left, right) = if @to.tick < next.tick { (@to, next) } else { (next, @to) }
   for slot in left.slot()..=right.slot() {
     (along, across) = (middle_tick(slot) - left.tick, right.tick - left.tick)
@@ -44,6 +58,25 @@ pub fn Stroke.move_to(edit self, next: Point) {
 
   if next.tick == middle_tick(next.slot()) { @trail[next.slot()] = next.height }
   @to = next
+}
+
+spec fn passes(from: Point, to: Point, tick: Int) -> Bool {
+  min(from.tick, to.tick) <= tick <= max(from.tick, to.tick)
+}
+
+// Whether this is the height at `tick` of a straight move, rounded toward the height of its left
+// end.
+spec fn is_on_way(from: Point, to: Point, tick: Int, height: Int) -> Bool {
+  if from.tick == to.tick { return height == to.height }
+  (left, right) = if from.tick < to.tick { (from, to) } else { (to, from) }
+  across = right.tick - left.tick
+  exact = (right.height - left.height) * (tick - left.tick)
+  rounded = (height - left.height) * across
+  if left.height <= right.height {
+    0 <= exact - rounded < across
+  } else {
+    0 <= rounded - exact < across
+  }
 }
 
 // A stroke covers the slots from its start to the pen, so doubling back takes back what was drawn.
@@ -62,17 +95,76 @@ pub fn Stroke.working_slot(self) -> Int {
 // The song as it would be if the pen were lifted now, or none if its pins don't allow that.
 pub fn Stroke.applied_to(self, song: Song) -> Song? {
   claim if @tool != :pin and result is some(after) { keeps_pins(song, after) }
+  claim if result is some(after) {
+    after.style == song.style and after.tune.limits == song.tune.limits
+  }
+
+  // The new line is the tool's, except beneath a pin.
+  claim if result is some(after) {
+    every slot in 0..slot_count {
+      after.tune.line[slot]
+        == if song.is_pinned_at(slot) { song.tune.line[slot] } else { @line_for(song)[slot] }
+    }
+  }
+
+  claim if @tool == :pin {
+    result == song.with_pins(@first_slot(), @last_slot(), not song.is_pinned_at(@from.slot()))
+  } else {
+    (result is not none) == song.has_tune_for(song.tune.limits, song.around_pins(@line_for(song)))
+  }
 
   if @tool != :pin { return song.redrawn(@line_for(song)) }
   song.with_pins(@first_slot(), @last_slot(), not song.is_pinned_at(@from.slot()))
 }
 
 pub fn Stroke.line_for(self, song: Song) -> Line {
+  claim every slot in 0..slot_count {
+    match @tool {
+      :draw => @draws(song.tune.line, slot, result[slot])
+      :bend => @bends(song.tune, slot, result[slot])
+      :erase => result[slot] == if @sweeps(slot) { none } else { song.tune.line[slot] }
+      :pin => result[slot] == song.tune.line[slot]
+    }
+  }
+
   match @tool {
     :draw => @drawn_over(song.tune.line)
     :bend => @bent(song.tune)
     :erase => @erased_from(song.tune.line)
     :pin => song.tune.line
+  }
+}
+
+spec fn Stroke.sweeps(self, slot: Slot) -> Bool {
+  (start, end) = (@from.tick / ticks_per_slot, @to.tick / ticks_per_slot)
+  start <= slot <= end or end <= slot <= start
+}
+
+// Draw leaves the pen's trail, and a breath where it's lifted. A tap does nothing, and a stroke
+// that begins in the breath next to a phrase keeps that breath.
+spec fn Stroke.draws(self, before: Line, slot: Slot, height: Height?) -> Bool {
+  (start, end) = (@from.slot(), @to.slot())
+  if start == end or not @sweeps(slot) { return height == before[slot] }
+  behind = start - (end - start).clamp(-1, 1)
+  is_breath = before[start] is none and 0 <= behind < slot_count and before[behind] is not none
+  if slot == end or (slot == start and is_breath) { height is none } else { height == @trail[slot] }
+}
+
+// Bend moves the line beneath the held note as far as the pen moved, and the three slots on each
+// side the same way, but no farther. It neither draws nor erases.
+spec fn Stroke.bends(self, tune: Tune, slot: Slot, height: Height?) -> Bool {
+  (some(before), some(after)) = (tune.line[slot], height) else return height == tune.line[slot]
+  pulled = (before + @to.height - @from.height).clamp(0, max_height)
+  (tune.line[@from.slot()] is not none or after == before) and every note in tune.notes {
+    if note.covers(@from.slot()) {
+      if note.covers(slot) {
+        after == pulled
+      } else if note.start - 3 <= slot < note.end() + 3 {
+        min(before, pulled) <= after <= max(before, pulled)
+      } else {
+        after == before
+      }
+    }
   }
 }
 
@@ -86,6 +178,8 @@ fn Stroke.erased_from(self, before: Line) -> Line {
 const bend_shares = [100, 65, 30, 10]
 
 fn Stroke.bent(self, tune: Tune) -> Line {
+  claim every slot in 0..slot_count { @bends(tune, slot, result[slot]) }
+
   note = tune.note_at(@from.slot()) else return tune.line
   var line = tune.line
   for slot, drawn in tune.line {
@@ -104,6 +198,8 @@ fn Stroke.drawn_over(self, before: Line) -> Line {
   claim every slot in 0..slot_count {
     @first_slot() <= slot <= @last_slot() or result[slot] == before[slot]
   }
+
+  claim every slot in 0..slot_count { @draws(before, slot, result[slot]) }
 
   (start, end) = (@from.slot(), @to.slot())
   if start == end { return before }

@@ -1,7 +1,9 @@
 // One press and drag of the pen, and what it does to a song.
 import ./line { Height, Line, Slot, max_height, slot_count }
 import ./song { Song, keeps_pins }
-import ./tune { Tune }
+import ./tune { Tune, rising_stretch_never_falls }
+
+part proofs/stroke
 
 pub const ticks_per_slot = 100
 pub const last_tick = slot_count * ticks_per_slot - 1
@@ -38,15 +40,7 @@ pub fn Stroke.new(tool: Tool, from: Point) -> Stroke {
 // A quick hand skips slots between two events, so those are filled in along a straight line.
 pub fn Stroke.move_to(edit self, next: Point) {
   claim @to == next and @from == old @from and @tool == old @tool
-
-  // Each slot whose middle the pen passes takes the pen's height there, and the others keep theirs.
-  claim every slot in 0..slot_count {
-    if passes(old @to, next, middle_tick(slot)) {
-      is_on_way(old @to, next, middle_tick(slot), @trail[slot])
-    } else {
-      @trail[slot] == (old @trail)[slot]
-    }
-  }
+  claim has_moved(old self, self)
 
   (left, right) = if @to.tick < next.tick { (@to, next) } else { (next, @to) }
   for slot in left.slot()..=right.slot() {
@@ -58,6 +52,17 @@ pub fn Stroke.move_to(edit self, next: Point) {
 
   if next.tick == middle_tick(next.slot()) { @trail[next.slot()] = next.height }
   @to = next
+}
+
+// Each slot whose middle the pen passes takes the pen's height there, and the others keep theirs.
+spec fn has_moved(before: Stroke, after: Stroke) -> Bool {
+  every slot in 0..slot_count {
+    if passes(before.to, after.to, middle_tick(slot)) {
+      is_on_way(before.to, after.to, middle_tick(slot), after.trail[slot])
+    } else {
+      after.trail[slot] == before.trail[slot]
+    }
+  }
 }
 
 spec fn passes(from: Point, to: Point, tick: Int) -> Bool {

@@ -59,3 +59,28 @@ test "whatever is done, only the Pin tool changes a pin, and a refused stroke ha
     before = after
   }
 }
+
+test "a rising drag never falls, whichever way it's drawn" (
+  ticks: [Tick; 6],
+  heights: [Height; 6],
+  is_leftward: Bool,
+) {
+  set_time_limit(120s)
+  var places =
+    List.filled_by(6, i => Point { tick: ticks.sorted()[i], height: heights.sorted()[i] })
+  (left, right) = (places[0].slot(), places[5].slot())
+  if is_leftward { places.reverse() }
+  after = dragged(:draw, places).applied_to(opening_song()) else panic("refused")
+  along = after.tune.notes.filter(it => left <= it.start <= right).map(it => it.pitch)
+  expect left == right or along == along.sorted()
+}
+
+test "a bend fades out over three slots, and stops at the top of the sky" {
+  var level = empty_line
+  level[..15].fill(500)
+  before = Song.blank().redrawn(level) else panic("refused")
+  (to, expected) =
+    each((300, "500 520 560 630 700 700 700"), (900, "500 580 740 1000 1000 1000 1000"))
+  places = [100, to].map(height => Point { tick: middle_tick(5), height })
+  expect opening(dragged(:bend, places).line_for(before)) == expected
+}

@@ -1,0 +1,149 @@
+// The rule about rising, all the way from the pen to the notes.
+part of stroke
+
+// The places that the pointer was seen at, from the press to the lift.
+pub type Drag = List<Point> where it.size > 0
+
+// The pen heads one way, and never dips as its path is read from left to right.
+pub spec fn is_rising(drag: Drag) -> Bool { climbs(drag, true) or climbs(drag, false) }
+
+spec fn climbs(drag: Drag, is_rightward: Bool) -> Bool {
+  every i in 1..drag.size { is_uphill(drag[i - 1], drag[i], is_rightward) }
+}
+
+spec fn is_uphill(from: Point, to: Point, is_rightward: Bool) -> Bool {
+  (left, right) = if is_rightward { (from, to) } else { (to, from) }
+  left.tick <= right.tick and left.height <= right.height
+}
+
+// The calls that the page makes as a pointer is pressed and moved.
+pub fn dragged(tool: Tool, drag: Drag) -> Stroke {
+  claim result.tool == tool and result.from == drag[0] and result.to == drag[drag.size - 1]
+  claim every is_rightward: Bool {
+    if climbs(drag, is_rightward) { has_climbed(result, is_rightward) }
+  }
+
+  var stroke = Stroke(tool, drag[0])
+  for i in 1..drag.size {
+    invariant stroke.tool == tool and stroke.from == drag[0] and stroke.to == drag[i - 1]
+    invariant every is_rightward: Bool {
+      if climbs(drag, is_rightward) { has_climbed(stroke, is_rightward) }
+    }
+
+    spec before = stroke
+    stroke.move_to(drag[i])
+    prove every is_rightward: Bool {
+      if climbs(drag, is_rightward) { has_climbed(stroke, is_rightward) }
+    } by {
+      keeps_climbing(before, stroke, is_rightward)
+    }
+  }
+
+  stroke
+}
+
+// If a drag rises, no note that begins along it is lower than an earlier one, unless a pin holds
+// the old line between them.
+pub proof fn rising_drag_never_falls(
+  before: Song,
+  drag: Drag,
+  after: Song,
+  earlier: Int,
+  later: Int,
+) {
+  require is_rising(drag) and drag[0].slot() != drag[drag.size - 1].slot()
+  require dragged(:draw, drag).applied_to(before) == after
+  require 0 <= earlier <= later < after.tune.notes.size
+  require every slot in after.tune.notes[earlier].start..=after.tune.notes[later].start {
+    dragged(:draw, drag).sweeps(slot) and not before.is_pinned_at(slot)
+  }
+
+  claim after.tune.notes[earlier].pitch <= after.tune.notes[later].pitch
+
+  stroke = dragged(:draw, drag)
+  (from, to) = (after.tune.notes[earlier].start, after.tune.notes[later].start)
+  prove after.tune.line[from] is not none and after.tune.line[to] is not none
+  prove every slot in from..=to { stroke.draws(before.tune.line, slot, after.tune.line[slot]) }
+  prove every slot in from..=to {
+    after.tune.line[slot] == stroke.trail[slot] and slot != stroke.to.slot()
+  }
+
+  rising_stretch_never_falls(after.tune, earlier, later)
+}
+
+// Whether the pen has set this slot's height, by coming down in it or passing its middle.
+spec fn has_marked(stroke: Stroke, slot: Slot) -> Bool {
+  slot == stroke.from.slot() or passes(stroke.from, stroke.to, middle_tick(slot))
+}
+
+spec fn has_climbed(stroke: Stroke, is_rightward: Bool) -> Bool {
+  is_uphill(stroke.from, stroke.to, is_rightward)
+    and (every slot in 0..slot_count {
+      if has_marked(stroke, slot) {
+        if is_rightward {
+          stroke.trail[slot] <= stroke.to.height
+        } else {
+          stroke.trail[slot] >= stroke.to.height
+        }
+      }
+    })
+    and every right in 0..slot_count {
+      every left in 0..right {
+        if has_marked(stroke, left) and has_marked(stroke, right) {
+          stroke.trail[left] <= stroke.trail[right]
+        }
+      }
+    }
+}
+
+proof fn keeps_climbing(before: Stroke, after: Stroke, is_rightward: Bool) {
+  require has_climbed(before, is_rightward) and is_uphill(before.to, after.to, is_rightward)
+  require after.from == before.from and has_moved(before, after)
+  claim has_climbed(after, is_rightward)
+
+  (from, to) = (before.to, after.to)
+  prove every slot in 0..slot_count {
+    if passes(from, to, middle_tick(slot)) {
+      min(from.height, to.height) <= after.trail[slot] <= max(from.height, to.height)
+    }
+  } by {
+    stays_between(from, to, middle_tick(slot), after.trail[slot])
+  }
+
+  prove every right in 0..slot_count {
+    every left in 0..right {
+      if passes(from, to, middle_tick(left)) and passes(from, to, middle_tick(right)) {
+        after.trail[left] <= after.trail[right]
+      }
+    }
+  } by {
+    way_rises(
+      from,
+      to,
+      is_rightward,
+      middle_tick(left),
+      after.trail[left],
+      middle_tick(right),
+      after.trail[right],
+    )
+  }
+}
+
+proof fn stays_between(from: Point, to: Point, tick: Int, height: Int) {
+  require passes(from, to, tick) and is_on_way(from, to, tick, height)
+  claim min(from.height, to.height) <= height <= max(from.height, to.height)
+}
+
+proof fn way_rises(
+  from: Point,
+  to: Point,
+  is_rightward: Bool,
+  left: Int,
+  low: Int,
+  right: Int,
+  high: Int,
+) {
+  require is_uphill(from, to, is_rightward) and left <= right
+  require is_on_way(from, to, left, low) and is_on_way(from, to, right, high)
+  claim low <= high
+}

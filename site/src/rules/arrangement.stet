@@ -1,6 +1,7 @@
 // What's heard when a song is played: its melody, and an accompaniment that suits the landscape.
 import ./chord { Chord }
 import ./line { Slot, slot_count, slots_per_bar }
+import ./note { Note }
 import ./pitch { Pitch }
 import ./song { Song }
 import ./style { Landscape }
@@ -40,8 +41,26 @@ table figures(landscape: Landscape) -> (Str, Str) {
   :peaks  => ("04797474", "0-------")
 }
 
+spec fn is_melody(tone: Tone) -> Bool { tone.part is :melody(_) }
+
+// A note as it should sound. In the canyon, whatever falls between two beats comes a pulse late.
+spec fn sung(note: Note, song: Song, playback: Playback) -> Tone {
+  is_swung = song.style.landscape == :canyon
+  start = 3 * note.start + if is_swung and note.start % 2 == 1 { 1 } else { 0 }
+  end = 3 * note.end() + if is_swung and note.end() % 2 == 1 { 1 } else { 0 }
+  Tone { part: :melody(playback.instrument), pitch: note.pitch, start, pulses: end - start }
+}
+
 // The tones that begin in one slot.
 pub fn tones_at(song: Song, playback: Playback, slot: Slot) -> List<Tone> {
+  // The melody has one tone if a note begins here, and otherwise none.
+  claim every note in song.tune.notes {
+    if note.start == slot { result.filter(is_melody) == [sung(note, song, playback)] }
+  }
+
+  claim song.tune.notes.any(note => note.start == slot) or result.filter(is_melody).is_empty()
+  claim playback.has_chords or result.all(is_melody)
+
   landscape = song.style.landscape
   var entries = List<(Part, Pitch, Int)>()
   if song.tune.note_at(slot) is some(note) and note.start == slot {
@@ -65,6 +84,8 @@ pub fn tones_at(song: Song, playback: Playback, slot: Slot) -> List<Tone> {
 
 // Each part that enters at this place in a bar, with its pitch and its length in slots.
 fn accompaniment(landscape: Landscape, chord: Chord, place: Int) -> List<(Part, Pitch, Int)> {
+  claim every entry in result { entry.0 is not :melody(_) }
+
   var entries = List<(Part, Pitch, Int)>()
   (harp, bass) = figures(landscape)
   for (part, figure, root) in [
@@ -91,7 +112,21 @@ fn pulse_of(slot: Int, landscape: Landscape) -> Int {
 }
 
 pub fn all_tones(song: Song, playback: Playback) -> List<Tone> {
+  // The melody is just the tune's notes, in order, each once, at its pitch, place and length.
+  claim result.filter(is_melody) == song.tune.notes.map(note => sung(note, song, playback))
+  claim playback.has_chords or result.all(is_melody)
+
   var tones = List<Tone>()
-  for slot in 0..slot_count { tones.extend(tones_at(song, playback, slot)) }
+  spec notes = song.tune.notes
+  spec var done = 0
+  for slot in 0..slot_count {
+    invariant 0 <= done <= notes.size
+    invariant every i in 0..notes.size { (i < done) == (notes[i].start < slot) }
+    invariant tones.filter(is_melody) == notes[..done].map(note => sung(note, song, playback))
+
+    tones.extend(tones_at(song, playback, slot))
+    spec done += if done < notes.size and notes[done].start == slot { 1 } else { 0 }
+  }
+
   tones
 }

@@ -1,5 +1,12 @@
 // A WAV file with one channel of 16-bit samples.
 pub fn encode(samples: [F32], sample_rate: u32) -> List<u8> {
+  // The sizes in the header are those of what follows them.
+  claim result.size == 44 + 2 * samples.size
+  claim little_endian(result[4..8]) == result.size - 8
+  claim little_endian(result[40..44]) == result.size - 44
+  claim little_endian(result[24..28]) == sample_rate
+  claim little_endian(result[28..32]) == 2 * sample_rate
+
   data_size = u32(2 * samples.size)
   var file = List<u8>()
   file.extend("RIFF")
@@ -20,5 +27,11 @@ pub fn encode(samples: [F32], sample_rate: u32) -> List<u8> {
 
   file
 }
+
+expect encode([0.0, 1.0, -2.0], 8000)[..40] == concat([
+  "RIFF", [42, 0, 0, 0], "WAVE",
+  "fmt ", [16, 0, 0, 0], [1, 0, 1, 0], [0x40, 0x1f, 0, 0], [0x80, 0x3e, 0, 0], [2, 0, 16, 0],
+  "data",
+])
 
 expect encode([0.0, 1.0, -2.0], 8000)[40..] == [6, 0, 0, 0, 0, 0, 0xff, 0x7f, 0x01, 0x80]

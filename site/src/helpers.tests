@@ -29,6 +29,18 @@ pub fn drag_through(tab: BrowserTab, places: [(Int, Str)]) {
 
 pub const opening_melody = "CEFGAGED" + "EGABCBAGA" + "GACDECBA" + "BAGFEDC"
 
+// The same tune in full, a bar to a row: each note's slot, MIDI number and length in slots.
+pub const opening_notes: List<(Int, Int, Int)> = [
+  (0, 60, 2), (2, 64, 1), (3, 65, 1), (4, 67, 2), (6, 69, 2),
+  (8, 67, 2), (10, 64, 2), (12, 62, 3),
+  (16, 64, 1), (17, 67, 1), (18, 69, 1), (19, 71, 1), (20, 72, 2), (22, 71, 2),
+  (24, 69, 2), (26, 67, 2), (28, 69, 3),
+  (32, 67, 1), (33, 69, 1), (34, 72, 1), (35, 74, 1), (36, 76, 4),
+  (40, 72, 2), (42, 71, 2), (44, 69, 3),
+  (48, 71, 2), (50, 69, 2), (52, 67, 1), (53, 65, 1), (54, 64, 1), (55, 62, 1),
+  (56, 60, 6),
+]
+
 pub fn melody(tab: BrowserTab) -> Text { tab.texts(css(".bead")).join("") }
 
 pub fn pinned(tab: BrowserTab) -> Text { tab.texts(css(".bead.pinned")).join("") }

@@ -1,8 +1,8 @@
 import test_tabs { BrowserTab, css, open_tab, wait }
 import ./audio/speaker { Speaker }
-import ./helpers { bar_button, drag_through, press_through }
+import ./helpers { bar_button, drag_through, opening_notes, press_through }
 import ./rules/arrangement { Tone }
-import ./rules/pitch { pitch_name }
+import ./rules/pitch { midi_number, pitch_name }
 
 with test_tabs, Speaker = FakeSpeaker {}
 
@@ -41,6 +41,10 @@ test "the tune is played in its rhythm, round and round" {
   starts = [1, 2, 3, 8, 32].map(i => (played[i].start - played[0].start).to_fixed(2))
   expect starts == ["0.50", "0.75", "1.00", "4.00", "16.00"]
   expect [0, 1, 7].map(i => played[i].seconds) == [0.5, 0.25, 0.75]
+  for i, (slot, number, slots) in opening_notes {
+    expect (played[i].start - played[0].start).to_fixed(2) == (F64(slot) / 4.0).to_fixed(2)
+    expect midi_number(played[i].tone.pitch) == number and played[i].seconds == F64(slots) / 4.0
+  }
 }
 
 test "the glider flies along the line, over the note that's sounding" {

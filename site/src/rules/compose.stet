@@ -190,6 +190,10 @@ fn spot_for(limits: Limits, line: Line, style: Style, drafts: [Draft], index: In
   claim never panics
   claim is_spot_for(result, drafts, index, limits, line)
 
+  // The note is judged on its own beat, against its own bar's chord.
+  claim result.wish.span == drafts[index].span
+  claim result.wish.chord == style.chords[drafts[index].span.start / slots_per_bar]
+
   draft = drafts[index]
   height = drawn_height(line, draft.span.start)
   follows_breath = index == 0 or drafts[index - 1].span.end() < draft.span.start

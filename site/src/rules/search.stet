@@ -24,6 +24,16 @@ pub spec fn is_answer(pitches: [Pitch], spots: [Spot], leap: Leap, is_loop: Bool
     and (not is_loop or pitches.is_empty() or leap.allows(pitches[pitches.size - 1], pitches[0]))
 }
 
+// What these pitches cost in the first spots.
+spec fn total_cost(pitches: [Pitch], spots: [Spot]) -> Int {
+  if pitches.is_empty() or pitches.size > spots.size { return 0 }
+  last = pitches.size - 1
+  own = pitch_cost(spots[last].wish, pitches[last])
+  if last == 0 { return own }
+  step = step_cost(spots[last - 1].wish, pitches[last - 1], spots[last].wish, pitches[last])
+  total_cost(pitches[..last], spots) + step + own
+}
+
 // If `is_loop`, the leap limit also covers the way from the last note back to the first.
 pub fn best_pitches(spots: [Spot], leap: Leap, is_loop: Bool) -> List<Pitch>? {
   claim if result is some(pitches) { is_answer(pitches, spots, leap, is_loop) }
@@ -33,6 +43,13 @@ pub fn best_pitches(spots: [Spot], leap: Leap, is_loop: Bool) -> List<Pitch>? {
     if is_answer(pitches, spots, leap, is_loop) { result is not none }
   }
 
+  // And no answer costs less.
+  claim every pitches: List<Pitch> {
+    if is_answer(pitches, spots, leap, is_loop) and result is some(found) {
+      total_cost(found, spots) <= total_cost(pitches, spots)
+    }
+  }
+
   opening = spots.first() else return []
   best = try routes(spots, spots.size, leap, opening.choices).min_by(route => route.cost)
   if not is_loop or leap.allows(best.last(), best.pitches[0]) { return best.pitches }
@@ -40,10 +57,13 @@ pub fn best_pitches(spots: [Spot], leap: Leap, is_loop: Bool) -> List<Pitch>? {
   // The ends are too far apart. Which endings will do depends on the first pitch, so try each.
   var loops = List<Route>()
   for at, first in opening.choices {
-    invariant every route in loops { is_answer(route.pitches, spots, leap, true) }
+    invariant every route in loops {
+      is_answer(route.pitches, spots, leap, true) and route.cost == total_cost(route.pitches, spots)
+    }
+
     invariant every pitches: List<Pitch> {
       if is_answer(pitches, spots, leap, true) and opening.choices[..at].has(pitches[0]) {
-        loops.size > 0
+        any route in loops { route.cost <= total_cost(pitches, spots) }
       }
     }
 
@@ -63,11 +83,14 @@ fn routes(spots: [Spot], count: Int, leap: Leap, firsts: [Pitch]) -> List<Route>
     route.pitches.size == count
       and firsts.has(route.pitches[0])
       and can_begin(route.pitches, spots, leap)
+      and route.cost == total_cost(route.pitches, spots)
   }
 
   claim every pitches: List<Pitch> {
     if pitches.size >= count and firsts.has(pitches[0]) and can_begin(pitches, spots, leap) {
-      any route in result { route.last() == pitches[count - 1] }
+      any route in result {
+        route.last() == pitches[count - 1] and route.cost <= total_cost(pitches[..count], spots)
+      }
     }
   }
 
@@ -84,7 +107,17 @@ fn best_route_to(to: Pitch, so_far: [Route], before: Wish, spot: Spot, leap: Lea
   claim (result is none) == every route in so_far { not can_step(route.last(), to, spot, leap) }
   claim if result is some(found) {
     any route in so_far {
-      can_step(route.last(), to, spot, leap) and found.pitches == route.pitches + [to]
+      can_step(route.last(), to, spot, leap)
+        and found.pitches == route.pitches + [to]
+        and found.cost
+          == route.cost + step_cost(before, route.last(), spot.wish, to) + pitch_cost(spot.wish, to)
+    }
+  }
+
+  claim every route in so_far {
+    if can_step(route.last(), to, spot, leap) and result is some(found) {
+      found.cost
+        <= route.cost + step_cost(before, route.last(), spot.wish, to) + pitch_cost(spot.wish, to)
     }
   }
 

@@ -12,13 +12,23 @@ import ../rules/style { Landscape, Style }
 import ../rules/tune { Tune }
 import ../rules/variation { Variation }
 
+part proofs/code
+
 const version = 1
 const digits = "0123456789abcdefghijklmnopqrstuv"
 const pen_lifted = max_height + 1
 
 pub data Piece { song: Song, playback: Playback }
 
-pub fn encode(piece: Piece) -> Text {
+// The page keeps its own tune in this form, so every change goes out and comes back this way.
+pub proof fn reads_back(piece: Piece) { claim decode(encode(piece)) == piece }
+
+pub fn encode(piece: Piece) -> Text { spelled(numbers_for(piece)) }
+
+fn numbers_for(piece: Piece) -> List<Int> {
+  claim says(result, piece)
+  claim every number in result { 0 <= number < 1024 }
+
   (style, tune, playback) = (piece.song.style, piece.song.tune, piece.playback)
   limits = tune.limits
   var numbers: List<Int> = [version]
@@ -27,11 +37,57 @@ pub fn encode(piece: Piece) -> Text {
   numbers.extend(style.chords.map(chord => Int(chord)))
   numbers.extend([limits.low, limits.high, Int(limits.leap), bit(limits.covers_repeat)])
   for height in tune.line { numbers.push(height else pen_lifted) }
-  for note in tune.notes {
+  spec head = numbers
+  prove says_head(head, piece)
+  for at, note in tune.notes {
+    invariant numbers.size == 83 + 4 * at and numbers[..83] == head
+    invariant every i in 0..at { says_note(numbers, 83 + 4 * i, tune.notes[i]) }
+
     numbers.extend([note.start, Int(note.length), note.pitch, bit(note.is_pinned)])
   }
 
-  numbers.map(number => "{Char(digits[number / 32])}{Char(digits[number % 32])}").join("")
+  numbers
+}
+
+fn spelled(numbers: [Int]) -> Text {
+  proved require every number in numbers { 0 <= number < 1024 }
+  claim spells(result.bytes, numbers)
+
+  var text = ""
+  for at, number in numbers {
+    invariant spells(text.bytes, numbers[..at])
+
+    text.push(digits[number / 32])
+    text.push(digits[number % 32])
+  }
+
+  text
+}
+
+fn numbers_in(text: [u8]) -> List<Int>? {
+  claim every numbers: List<Int> {
+    if spells(text, numbers) { result == numbers }
+  }
+
+  if text.size % 2 == 1 { return none }
+  var found = List<Int>()
+  for at in 0..text.size / 2 {
+    invariant every numbers: List<Int> {
+      if spells(text, numbers) { found == numbers[..at] }
+    }
+
+    found.push(32 * (try digit_value(text[2 * at])) + (try digit_value(text[2 * at + 1])))
+  }
+
+  found
+}
+
+fn digit_value(digit: u8) -> Int? {
+  claim every value in 0..32 {
+    if digit == digits[value] { result == value }
+  }
+
+  digits.bytes.find(digit)
 }
 
 fn bit(is_set: Bool) -> Int {
@@ -39,29 +95,50 @@ fn bit(is_set: Bool) -> Int {
 }
 
 // Returns none if the text is damaged, or its notes break a rule.
-pub fn decode(text: Str) -> Piece? {
-  var reader = Reader { rest: text.bytes }
+pub fn decode(text: Str) -> Piece? { piece_in(try numbers_in(text.bytes)) }
+
+fn piece_in(numbers: [Int]) -> Piece? {
+  claim every piece: Piece {
+    if says(numbers, piece) { result == piece }
+  }
+
+  var reader = Reader { rest: numbers }
   if reader.number() != version { return none }
   playback = try reader.playback()
   style = try reader.style()
   limits = try reader.limits()
   line = try reader.line()
   var notes = List<Note>()
-  while not reader.rest.is_empty() { notes.push(try reader.note()) }
+  while not reader.rest.is_empty() {
+    invariant 83 + 4 * notes.size <= numbers.size and reader.rest == numbers[83 + 4 * notes.size..]
+    invariant every piece: Piece {
+      if says(numbers, piece) {
+        notes.size <= piece.song.tune.notes.size and notes == piece.song.tune.notes[..notes.size]
+      }
+    }
+
+    notes.push(try reader.note())
+  }
+
   Piece { song: Song { tune: try Tune.checked(limits, line, notes), style }, playback }
 }
 
-type Reader { rest: [u8] }
+type Reader { rest: [Int] }
 
 fn Reader.number(edit self) -> Int? {
-  [high, low, ..] = @rest else return none
-  @rest = @rest[2..]
-  32 * (try digits.bytes.find(high)) + (try digits.bytes.find(low))
+  next = try @rest.first()
+  @rest = @rest[1..]
+  next
 }
 
 fn Reader.one_of<T: Copy>(edit self, options: [T]) -> T? { options.get(try @number()) }
 
 fn Reader.playback(edit self) -> Playback? {
+  claim if result is not none { (old @rest).size >= 3 and @rest == (old @rest)[3..] }
+  claim every it: Playback {
+    if says_playback(old @rest, 0, it) { result == it }
+  }
+
   Playback {
     tempo: try Tempo.of(try @number()),
     instrument: try @one_of(Instrument.all),
@@ -70,15 +147,31 @@ fn Reader.playback(edit self) -> Playback? {
 }
 
 fn Reader.style(edit self) -> Style? {
+  claim if result is not none { (old @rest).size >= 11 and @rest == (old @rest)[11..] }
+  claim every it: Style {
+    if says_style(old @rest, 0, it) { result == it }
+  }
+
   landscape = try @one_of(Landscape.all)
   pace = try @one_of(Pace.all)
   variation = try Variation.of(try @number())
   var chords = landscape.chords
-  for edit chord in chords { chord = try @one_of(Chord.all) }
+  for bar in 0..chords.size {
+    invariant (old @rest).size >= 3 + bar and @rest == (old @rest)[3 + bar..]
+    invariant every i in 0..bar { Int(chords[i]) == (old @rest)[3 + i] }
+
+    chords[bar] = try @one_of(Chord.all)
+  }
+
   Style { landscape, chords, pace, variation }
 }
 
 fn Reader.limits(edit self) -> Limits? {
+  claim if result is not none { (old @rest).size >= 4 and @rest == (old @rest)[4..] }
+  claim every it: Limits {
+    if says_limits(old @rest, 0, it) { result == it }
+  }
+
   low = try Pitch.of(try @number())
   high = try Pitch.of(try @number())
   if low > high { return none }
@@ -86,16 +179,30 @@ fn Reader.limits(edit self) -> Limits? {
 }
 
 fn Reader.line(edit self) -> Line? {
+  claim if result is not none { (old @rest).size >= 64 and @rest == (old @rest)[64..] }
+  claim every it: Line {
+    if says_line(old @rest, 0, it) { result == it }
+  }
+
   var line = empty_line
-  for edit height in line {
+  for slot in 0..line.size {
+    invariant (old @rest).size >= slot and @rest == (old @rest)[slot..]
+    invariant every i in 0..slot { (line[i] else pen_lifted) == (old @rest)[i] }
+    invariant every i in slot..line.size { line[i] is none }
+
     number = try @number()
-    if number != pen_lifted { height = try Height.of(number) }
+    if number != pen_lifted { line[slot] = try Height.of(number) }
   }
 
   line
 }
 
 fn Reader.note(edit self) -> Note? {
+  claim if result is not none { (old @rest).size >= 4 and @rest == (old @rest)[4..] }
+  claim every it: Note {
+    if says_note(old @rest, 0, it) { result == it }
+  }
+
   Note {
     start: try Slot.of(try @number()),
     length: try @one_of(Length.all),

@@ -54,9 +54,7 @@ fn spelled(numbers: [Int]) -> Text {
   claim spells(result.bytes, numbers)
 
   var text = ""
-  for at, number in numbers {
-    invariant spells(text.bytes, numbers[..at])
-
+  for number in numbers {
     text.push(digits[number / 32])
     text.push(digits[number % 32])
   }
@@ -188,7 +186,6 @@ fn Reader.line(edit self) -> Line? {
   for slot in 0..line.size {
     invariant (old @rest).size >= slot and @rest == (old @rest)[slot..]
     invariant every i in 0..slot { (line[i] else pen_lifted) == (old @rest)[i] }
-    invariant every i in slot..line.size { line[i] is none }
 
     number = try @number()
     if number != pen_lifted { line[slot] = try Height.of(number) }

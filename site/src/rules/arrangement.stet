@@ -120,7 +120,6 @@ pub fn all_tones(song: Song, playback: Playback) -> List<Tone> {
   spec notes = song.tune.notes
   spec var done = 0
   for slot in 0..slot_count {
-    invariant 0 <= done <= notes.size
     invariant every i in 0..notes.size { (i < done) == (notes[i].start < slot) }
     invariant tones.filter(is_melody) == notes[..done].map(note => sung(note, song, playback))
 

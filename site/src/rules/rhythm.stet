@@ -68,7 +68,6 @@ pub fn choose_rhythm(
   var spans = List<Span>(), start = from
   for slot in from..to {
     invariant from <= start <= slot and divides(spans, line, from, start)
-    invariant every it in start..slot { line[it] is not none }
     invariant start == slot
       or (slot < to and line[slot] is not none and start / slots_per_bar == slot / slots_per_bar)
 

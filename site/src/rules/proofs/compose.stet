@@ -39,13 +39,9 @@ proof fn parts_follow(done: [Draft], parts: [Draft], drafts: [Draft], at: Int, l
   claim is_drafted(done + parts, line, drafts[at].span.end())
 
   span = drafts[at].span
-  from = if at == 0 { 0 } else { drafts[at - 1].span.end() }
-  prove every slot in from..span.start { line[slot] is none }
   prove every slot in span.start..span.end() {
     parts[min(slot - span.start, parts.size - 1)].span.covers(slot)
   }
-
-  prove is_drafted_between(parts, line, from, span.end())
 }
 
 // Whether the drafts would keep every rule, and their pins, at these pitches.
@@ -222,8 +218,6 @@ proof fn eighth_is_allowed(tune: Tune, draft: Draft) {
   require is_quick(draft, tune) and tune.line[draft.span.start] is not none
   claim tune.limits.low <= pitch_at(tune, draft.span.start) <= tune.limits.high
   claim if draft.pin() is some(pin) { pitch_at(tune, draft.span.start) == pin.pitch }
-
-  steps_in_time(tune, index_at(tune, draft.span.start), draft.span.start)
 }
 
 proof fn eighths_connect(tune: Tune, before: Draft, after: Span) {
@@ -247,7 +241,6 @@ proof fn eighths_connect(tune: Tune, before: Draft, after: Span) {
   } else {
     prove tune.notes[i].end() == before.span.end()
     prove tune.line[tune.notes[i + 1].start] is not none
-    prove j == i + 1 and tune.notes[j].start == after.start
   }
 }
 

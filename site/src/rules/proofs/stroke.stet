@@ -106,8 +106,6 @@ proof fn keeps_climbing(before: Stroke, after: Stroke, is_rightward: Bool) {
     if passes(from, to, middle_tick(slot)) {
       min(from.height, to.height) <= after.trail[slot] <= max(from.height, to.height)
     }
-  } by {
-    stays_between(from, to, middle_tick(slot), after.trail[slot])
   }
 
   prove every right in 0..slot_count {
@@ -127,11 +125,6 @@ proof fn keeps_climbing(before: Stroke, after: Stroke, is_rightward: Bool) {
       after.trail[right],
     )
   }
-}
-
-proof fn stays_between(from: Point, to: Point, tick: Int, height: Int) {
-  require passes(from, to, tick) and is_on_way(from, to, tick, height)
-  claim min(from.height, to.height) <= height <= max(from.height, to.height)
 }
 
 proof fn way_rises(

@@ -12,12 +12,12 @@ data Pin { place: Place, is_long: Bool, pitch: Key }
 // Three short stretches: one opens the tune, one crosses a bar line, and one ends in the last bar.
 const stretches = [0, 30, 59]
 
-fn small_line(levels: [[Level; 4]; 3], pins: [Note]) -> Line {
+fn small_line(levels: [[Level; 4]; 3], steepness: Int, pins: [Note]) -> Line {
   var drawn = empty_line
   for i, start in stretches {
     for place, level in levels[i] {
       is_pinned = pins.any(it => it.covers(start + place))
-      if level != :lifted or is_pinned { drawn[start + place] = 300 * Int(level) }
+      if level != :lifted or is_pinned { drawn[start + place] = steepness * Int(level) }
     }
   }
 
@@ -39,7 +39,9 @@ test "a line is refused just when no rhythm and pitches could sing it" (
   set_time_limit(120s)
   pins = each([0, 1, 2], [0, 1], [1, 2]).map(i => pinned_in(i, wanted[i]))
   within = Limits { low: 14, high: each(19, 20), leap: each(Leap.step, Leap.third), covers_repeat }
-  drawn = small_line(levels, pins)
+
+  // A gentle line gets long notes at first, which may be too few to reach a pin.
+  drawn = small_line(levels, each(1, 300), pins)
   match compose(within, drawn, manner, pins) {
     some(_) => expect can_be_sung(within, drawn, pins)
     none => expect not can_be_sung(within, drawn, pins)

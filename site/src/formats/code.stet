@@ -27,7 +27,7 @@ pub fn encode(piece: Piece) -> Text { spelled(numbers_for(piece)) }
 
 fn numbers_for(piece: Piece) -> List<Int> {
   claim says(result, piece)
-  claim every number in result { 0 <= number < 1024 }
+  claim every number in result { 0 <= number < 32 * 32 }
 
   (style, tune, playback) = (piece.song.style, piece.song.tune, piece.playback)
   limits = tune.limits
@@ -40,8 +40,8 @@ fn numbers_for(piece: Piece) -> List<Int> {
   spec head = numbers
   prove says_head(head, piece)
   for at, note in tune.notes {
-    invariant numbers.size == 83 + 4 * at and numbers[..83] == head
-    invariant every i in 0..at { says_note(numbers, 83 + 4 * i, tune.notes[i]) }
+    invariant numbers.size == head_size + 4 * at and numbers[..head_size] == head
+    invariant every i in 0..at { says_note(numbers, head_size + 4 * i, tune.notes[i]) }
 
     numbers.extend([note.start, Int(note.length), note.pitch, bit(note.is_pinned)])
   }
@@ -50,7 +50,7 @@ fn numbers_for(piece: Piece) -> List<Int> {
 }
 
 fn spelled(numbers: [Int]) -> Text {
-  proved require every number in numbers { 0 <= number < 1024 }
+  proved require every number in numbers { 0 <= number < 32 * 32 }
   claim spells(result.bytes, numbers)
 
   var text = ""
@@ -108,7 +108,8 @@ fn piece_in(numbers: [Int]) -> Piece? {
   line = try reader.line()
   var notes = List<Note>()
   while not reader.rest.is_empty() {
-    invariant 83 + 4 * notes.size <= numbers.size and reader.rest == numbers[83 + 4 * notes.size..]
+    invariant head_size + 4 * notes.size <= numbers.size
+      and reader.rest == numbers[head_size + 4 * notes.size..]
     invariant every piece: Piece {
       if says(numbers, piece) {
         notes.size <= piece.song.tune.notes.size and notes == piece.song.tune.notes[..notes.size]

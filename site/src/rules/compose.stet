@@ -3,7 +3,7 @@ import ./limits { Limits }
 import ./line { Line, Slot, bar_count, max_height, slot_count, slots_per_bar }
 import ./note { Note }
 import ./pitch { Pitch }
-import ./rhythm { Span, choose_rhythm, divides }
+import ./rhythm { Span, choose_rhythm }
 import ./search { Spot, best_pitches, is_answer }
 import ./style { Style }
 import ./taste { Ending, Wish }
@@ -47,6 +47,8 @@ pub fn compose(limits: Limits, line: Line, style: Style, kept: [Note]) -> Tune? 
   // each bar its rhythm back if it can do without them.
   var is_hurried = [true; bar_count]
   quickest = hurry(drafts, is_hurried)
+
+  // Any tune can be reworked in eighths, so if these fail, every rhythm would.
   prove every other: Tune {
     if other.limits == limits and other.line == line and has_pins(other, kept) {
       any pitches: List<Pitch> { can_sing(quickest, pitches, limits, line) }
@@ -165,6 +167,8 @@ fn fit(limits: Limits, line: Line, style: Style, drafts: [Draft]) -> Tune? {
     (drafts.first(), drafts.last()) else return Tune.checked(limits, line, [])
   is_loop = limits.covers_repeat and closes_loop(first.span.start, last.span.end())
   spots = List.filled_by(drafts.size, i => spot_for(limits, line, style, drafts, i))
+
+  // The search is asked for just what the rules allow, so the check never turns a good answer down.
   prove every answer: List<Pitch> {
     can_sing(drafts, answer, limits, line)
       == (are_pins_in_range(drafts, limits) and is_answer(answer, spots, limits.leap, is_loop))

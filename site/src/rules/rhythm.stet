@@ -40,18 +40,6 @@ pub spec fn lies_on(span: Span, line: Line) -> Bool {
   }
 }
 
-pub proof fn divisions_join(
-  first: [Span],
-  second: [Span],
-  line: Line,
-  from: Int,
-  at: Int,
-  to: Int,
-) {
-  require from <= at <= to and divides(first, line, from, at) and divides(second, line, at, to)
-  claim divides(first + second, line, from, to)
-}
-
 data Division { spans: List<Span> = [], cost: Int = 0 }
 
 // Divides whatever is drawn from `from` up to `to` into notes.

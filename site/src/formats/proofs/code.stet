@@ -1,9 +1,12 @@
 // The layout that the writer and the reader are both proved against.
 part of code
 
+// How many numbers come before the notes, which have four each.
+const head_size = 83
+
 spec fn spells(text: [u8], numbers: [Int]) -> Bool {
   text.size == 2 * numbers.size and every i, number in numbers {
-    0 <= number < 1024
+    0 <= number < 32 * 32
       and text[2 * i] == digits[number / 32]
       and text[2 * i + 1] == digits[number % 32]
   }
@@ -11,13 +14,13 @@ spec fn spells(text: [u8], numbers: [Int]) -> Bool {
 
 spec fn says(numbers: [Int], piece: Piece) -> Bool {
   notes = piece.song.tune.notes
-  numbers.size == 83 + 4 * notes.size
+  numbers.size == head_size + 4 * notes.size
     and says_head(numbers, piece)
-    and every i in 0..notes.size { says_note(numbers, 83 + 4 * i, notes[i]) }
+    and every i in 0..notes.size { says_note(numbers, head_size + 4 * i, notes[i]) }
 }
 
 spec fn says_head(numbers: [Int], piece: Piece) -> Bool {
-  numbers.size >= 83
+  numbers.size >= head_size
     and numbers[0] == version
     and says_playback(numbers, 1, piece.playback)
     and says_style(numbers, 4, piece.song.style)

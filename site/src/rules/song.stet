@@ -20,6 +20,11 @@ pub fn Song.blank() -> Song {
 pub fn Song.pins(self) -> List<Note> { @tune.notes.filter(note => note.is_pinned) }
 
 pub fn Song.is_pinned_at(self, slot: Int) -> Bool {
+  // The claims about a new line let these slots off, so there mustn't be any more of them.
+  claim result == any note in @tune.notes {
+    note.is_pinned and note.start <= slot < note.start + note.length.slots
+  }
+
   @tune.notes.any(note => note.is_pinned and note.covers(slot))
 }
 

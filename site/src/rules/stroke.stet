@@ -15,6 +15,8 @@ pub fn Point.slot(self) -> Slot { @tick / ticks_per_slot }
 
 pub fn middle_tick(slot: Slot) -> Tick { slot * ticks_per_slot + ticks_per_slot / 2 }
 
+expect middle_tick(0) == 50 and middle_tick(63) == 6350
+
 pub table Tool | label: Str {
   draw         | "Draw"
   bend         | "Bend"

@@ -24,33 +24,71 @@ pen leaves a breath. Draw over any stretch to replace it.
 
 ### Proved
 
-These hold for every tune that the page can have, even one that came from a link:
+**Every tune** that the page can have, even one that came from a link, keeps these:
 
 - Every note is within the range.
 - No leap is over the limit, even across a breath.
 - Along a stretch that never dips, no note is lower than an earlier one. Within a phrase, a falling
-  line never steps up either, and a level one holds its pitch. The line is read once for each eighth
-  note, and a note goes by the height where it begins.
+  line never steps up either, and a level one holds its pitch.
 - Notes sound just where the line is drawn, one at a time, and none crosses a bar line.
 
-Those are checked at every change, by `Tune.checked`. What's proved is that the check lets nothing
-wrong through, and that there's no way round it. The rest are proved of the code that does the work:
+Those are checked at every change, by `Tune.checked`. It's proved that the check accepts just the
+tunes that keep them, and that there's no way round it. The rest are proved of the code itself.
+
+**Drawing**
+
+- Draw gives each eighth note the pen's height as it passed the middle, leaves a breath where the
+  pen is lifted, and changes nothing outside the stroke.
+- If a drag rises from left to right, whichever way it was drawn, no note that begins along it is
+  lower than an earlier one, unless a pin lies between them or is one of them.
+- Erase clears just what it sweeps. Bend moves the line under the held note as far as the pen moved,
+  up to the sky's edge. The line beside it moves no farther, and only within three eighth notes.
+- No tool moves the line under a pin.
+- Pin pins or frees just the notes that it sweeps, and moves none.
+
+**Changes**
+
+- Redrawing leaves each pinned note's pitch, place and length untouched. So do bending, erasing, a
+  new take, and changing the chords, the rhythm or the limits.
+- A new line or new limits are refused only if no tune at all, in any rhythm, could keep the rules,
+  the pins and the line under them. With nothing pinned they're never refused. New chords or a new
+  rhythm never are.
+
+**The choice of pitches**
+
+- For a given rhythm, no pitches that keep the rules cost less than those that the search finds.
+- On beats 1 and 3, a chord note costs less than any other note, if it's as near the line or less
+  than a key from it. That leaves out a note that would rather keep the pitch it had.
+- A step to the next key costs less than any leap.
+
+**What leaves the page**
 
 - Notes and rests fill each bar exactly, and the bars hold all of the tune's notes and no others.
-- Redrawing leaves each pinned note's pitch, place and length untouched. So do bending, erasing, a
-  new take, and changing the chords, the rhythm or the limits. Pinning moves no note.
-- Given a rhythm and each note's options, the search finds pitches whenever any would fit.
+- The melody that's handed to the player, the recorder and the MIDI writer is just the tune's notes,
+  each once, at its pitch, place and length. The canyon swings its off-beats.
+- A saved or linked piece reads back just as it was.
+- A WAV file's header has the right sizes, and the sample rate that its writer was given.
+
+### Where the proofs stop
+
+- The line is read once for each eighth note, and a note goes by the height where it begins. So if
+  a note is held through a dip, the step down can come after the line has begun to rise again.
+- They cover the plain functions in rules/ and formats/. That the page calls those with what you
+  did, and shows their answers, is tested.
+- They say nothing of a call that panics. That composing never does is tested, on generated lines.
+- The costs are added up, so a strong beat may still leave its chord to make for a smoother tune.
 
 ### Only tested
 
-- That a change is refused only because of pins. A refusal would satisfy the proofs above, so
-  generated lines and gestures test this.
-- That the rhythm follows the bends, and that the pitches are the best by the page's taste, which
-  favors chord notes on strong beats and small steps. The search is compared with trying every
-  melody of up to four notes.
-- Turning a drag into a line, with its breath.
-- All that's drawn, played, saved and exported. One test renders the sound and measures its pitches.
-  Nobody has yet judged the sound by ear.
+- How whole tunes turn out. Over 42 flights in each landscape and rhythm, at least nine in ten
+  strong beats have a chord note, the notes stay near the line, and wide leaps are rare. Two thirds
+  of the moves are steps in the default rhythm, and two fifths in the calm one.
+- That the rhythm follows the bends, and that unpinned notes outside a stroke prefer to stay.
+- Turning a pointer's place into a time and a height, and all that's drawn.
+- The accompaniment, and the bytes of a MIDI file. Generated files are read back, note by note.
+- The sound. Every note of the opening tune is checked as it's played, and measured in a recording
+  for its pitch, place and length. Nobody has yet judged the sound by ear.
+- That old links still open, and that a link doesn't replace your own tune.
 
 ## Where the brief was silent
 
@@ -62,6 +100,7 @@ wrong through, and that there's no way round it. The rest are proved of the code
 - **When pins and the other rules disagree, the change is refused** and explained. That happens if
   you erase everything between two distant pins, or choose a range that leaves one out. First the
   page tries quicker notes, in just the bars that need them.
+- **New take** tries 30 variations. If they all sound the same, it says that there's no other way.
 - **Unpinned notes outside a stroke** prefer to stay, but may move to suit it.
 - **A link** never replaces your saved tune unless you choose to keep it.
 
@@ -70,6 +109,7 @@ wrong through, and that there's no way round it. The rest are proved of the code
 | In site/src | |
 |-|-|
 | rules/ | Plain functions and their claims. Start with tune.stet, and then compose.stet |
+| rules/proofs/, formats/proofs/ | The longer proofs |
 | state/ | The open tune, the pen and the player |
 | views/ | The picture and the controls |
 | audio/ | The synthesizer |

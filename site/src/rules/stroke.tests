@@ -84,3 +84,13 @@ test "a bend fades out over three slots, and stops at the top of the sky" {
   places = [100, to].map(height => Point { tick: middle_tick(5), height })
   expect opening(dragged(:bend, places).line_for(before)) == expected
 }
+
+test "a note from before a rising drag isn't held into it, to step down there" {
+  places = [
+    Point { tick: middle_tick(11), height: 363 },
+    Point { tick: middle_tick(21), height: 454 },
+  ]
+  after = dragged(:draw, places).applied_to(opening_song()) else panic("refused")
+  heard = List.filled_by(10, i => after.tune.note_at(11 + i)?.pitch else panic("silent"))
+  expect heard == heard.sorted()
+}

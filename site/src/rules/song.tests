@@ -69,3 +69,18 @@ test "a climb across the whole sky is held to one leap, unless the repeat is let
   notes = song_of(climb, within: Limits { ..octave, leap: :third, covers_repeat }).tune.notes
   expect notes[notes.size - 1].pitch - notes[0].pitch == if covers_repeat { 2 } else { 7 }
 }
+
+// A walk of small moves, which has the gentle turns that a note may be held through.
+type Move = Int where -40 <= it <= 40
+
+test "no step goes against the way that the line is moving" (moves: [Move; 63], manner: Style) {
+  set_time_limit(120s)
+  var heights: List<Height> = [500]
+  for i, move in moves { heights.push((heights[i] + move).clamp(0, 1000)) }
+  made = Song.blank().with_style(manner)?.redrawn(line_of(heights.map(it => some(it))))
+    else panic("refused")
+  heard = List.filled_by(slot_count, slot => made.tune.note_at(slot)?.pitch else panic("silent"))
+  for slot in 1..slot_count {
+    expect (heard[slot] - heard[slot - 1]) * (heights[slot] - heights[slot - 1]) >= 0
+  }
+}

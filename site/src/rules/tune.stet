@@ -179,6 +179,19 @@ pub proof fn rising_stretch_never_falls(tune: Tune, earlier: Int, later: Int) {
   }
 }
 
+// That speaks of notes that begin along the stretch. This covers one that's held into it: wherever
+// the line has climbed to a note, from however near or far, the step to that note isn't down.
+pub proof fn climb_never_ends_in_a_fall(tune: Tune, foot: Slot, index: Int) {
+  require 1 <= index < tune.notes.size
+
+  spec top = tune.notes[index].start
+  require foot < top and rises(tune.line, foot, top) and tune.line[foot] != tune.line[top]
+  claim tune.notes[index - 1].pitch <= tune.notes[index].pitch
+
+  prove tune.line[top - 1] is not none
+  prove tune.notes[index - 1].end() == top
+}
+
 spec fn rises(line: Line, from: Slot, to: Slot) -> Bool {
   every left in from..=to {
     every right in left..=to {

@@ -28,8 +28,10 @@ pen leaves a breath. Draw over any stretch to replace it.
 
 - Every note is within the range.
 - No leap is over the limit, even across a breath.
-- Along a stretch that never dips, no note is lower than an earlier one. Within a phrase, a falling
-  line never steps up either, and a level one holds its pitch.
+- Within a phrase, the tune steps down only where the line is lower than it was as the last note
+  began, and has been no lower since. Steps up are the same, the other way. So the tune never steps
+  down where the line has been climbing, and along a stretch that never dips, no note that begins
+  there is lower than an earlier one.
 - Notes sound just where the line is drawn, one at a time, and none crosses a bar line.
 
 Those are checked at every change, by `Tune.checked`. It's proved that the check accepts just the
@@ -71,8 +73,7 @@ tunes that keep them, and that there's no way round it. The rest are proved of t
 
 ### Where the proofs stop
 
-- The line is read once for each eighth note, and a note goes by the height where it begins. So if
-  a note is held through a dip, the step down can come after the line has begun to rise again.
+- The line is read once for each eighth note, so a smaller wiggle is neither shown nor sung.
 - They cover the plain functions in rules/ and formats/. That the page calls those with what you
   did, and shows their answers, is tested.
 - They say nothing of a call that panics. That composing never does is tested, on generated lines.
@@ -103,6 +104,8 @@ tunes that keep them, and that there's no way round it. The rest are proved of t
 - **New take** tries 30 variations. If they all sound the same, it says that there's no other way.
 - **Unpinned notes outside a stroke** prefer to stay, but may move to suit it.
 - **A link** never replaces your saved tune unless you choose to keep it.
+- **An older link or saved tune** may step against a turn in the line beneath a held note. It opens
+  with all its notes, and that turn is leveled.
 
 ## The code
 

@@ -119,7 +119,27 @@ fn piece_in(numbers: [Int]) -> Piece? {
     notes.push(try reader.note())
   }
 
-  Piece { song: Song { tune: try Tune.checked(limits, line, notes), style }, playback }
+  tune = Tune.checked(limits, line, notes)
+    else try Tune.checked(limits, without_held_turns(line, notes), notes)
+  Piece { song: Song { tune, style }, playback }
+}
+
+// An older link or saved tune may hold a note through a dip or a crest, and then step against the
+// line. Leveling that turn lets it keep every note.
+fn without_held_turns(drawn: Line, notes: [Note]) -> Line {
+  var line = drawn
+  for i in 1..notes.size {
+    (held, next) = (notes[i - 1], notes[i])
+    if held.end() != next.start { continue }
+    level = drawn[next.start] else continue
+    for slot in held.start + 1..next.start {
+      height = drawn[slot] else continue
+      if next.pitch < held.pitch { line[slot] = max(height, level) }
+      if next.pitch > held.pitch { line[slot] = min(height, level) }
+    }
+  }
+
+  line
 }
 
 type Reader { rest: [Int] }

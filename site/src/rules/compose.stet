@@ -1,13 +1,13 @@
 // Turns a line into a tune: first its rhythm, and then its pitches.
 import ./limits { Limits }
-import ./line { Line, Slot, bar_count, max_height, slot_count, slots_per_bar }
+import ./line { Line, Slot, bar_count, heading, max_height, slot_count, slots_per_bar }
 import ./note { Note }
 import ./pitch { Pitch }
 import ./rhythm { Span, choose_rhythm }
 import ./search { Spot, best_pitches, is_answer }
 import ./style { Style }
 import ./taste { Ending, Wish }
-import ./tune { Tune, closes_loop, fits_line, keeps_rules }
+import ./tune { Tune, climbs_to, closes_loop, fits_line, keeps_rules, sinks_to }
 
 part proofs/compose
 
@@ -201,11 +201,11 @@ fn spot_for(limits: Limits, line: Line, style: Style, drafts: [Draft], index: In
   draft = drafts[index]
   height = drawn_height(line, draft.span.start)
   follows_breath = index == 0 or drafts[index - 1].span.end() < draft.span.start
-  rise = if follows_breath { 0 } else { height - drawn_height(line, drafts[index - 1].span.start) }
+  way = heading(line, drafts[max(index - 1, 0)].span.start, draft.span.start)
   Spot {
     choices: choices_for(draft, limits),
-    may_rise: follows_breath or rise > 0,
-    may_fall: follows_breath or rise < 0,
+    may_rise: follows_breath or way == :up,
+    may_fall: follows_breath or way == :down,
     wish: Wish {
       span: draft.span,
       aim: 100 * limits.low + 100 * (limits.high - limits.low) * height / max_height,

@@ -52,6 +52,7 @@ fn can_follow(last: Note, next: Note, limits: Limits, line: Line) -> Bool {
   step = midi_number(next.pitch) - midi_number(last.pitch)
   if step.abs() > limits.leap.semitones { return false }
   if step == 0 or last.end() < next.start { return true }
-  (some(from), some(to)) = (line[last.start], line[next.start]) else panic("a note needs a line")
-  step * (to - from) > 0
+  heights = line[last.start..next.start + 1].map(it => it else panic("a note needs a line"))
+  to = heights[heights.size - 1]
+  to != heights[0] and to == if step > 0 { heights.max() } else { heights.min() }
 }

@@ -15,3 +15,16 @@ pub type Height = Int where 0 <= it <= max_height
 pub type Line = [Height?; slot_count]
 
 pub const empty_line: Line = [none; slot_count]
+
+pub type Heading = up | down | neither
+
+// Which way the tune may step at `to`, after a note that's held from `from`. If the line has gone
+// past that height and come back, it's now moving the other way, so the note has to be repeated.
+pub fn heading(line: Line, from: Slot, to: Slot) -> Heading {
+  proved require from <= to
+
+  (some(start), some(end)) = (line[from], line[to]) else return :neither
+  if end < start and line[from..to].all(it => it is some(height) and end <= height) { return :down }
+  if end > start and line[from..to].all(it => it is some(height) and end >= height) { return :up }
+  :neither
+}

@@ -1,7 +1,7 @@
 // A line and the notes that were fitted to it. The brief's rules are a claim on this type, so
 // nothing that breaks one can be shown, played or saved.
 import ./limits { Limits }
-import ./line { Line, Slot, empty_line, max_height, slot_count, slots_per_bar }
+import ./line { Line, Slot, empty_line, heading, max_height, slot_count, slots_per_bar }
 import ./note { Note }
 import ./pitch { semitones_between }
 
@@ -65,13 +65,23 @@ pub spec fn limits_leaps(notes: [Note], limits: Limits) -> Bool {
 pub spec fn follows_line(notes: [Note], line: Line) -> Bool {
   every i in 1..notes.size {
     (before, after) = (notes[i - 1], notes[i])
-    if before.end() == after.start
-        and line[before.start] is some(from)
-        and line[after.start] is some(to) {
-      (if after.pitch < before.pitch { to < from })
-        and (if after.pitch > before.pitch { to > from })
+    if before.end() == after.start {
+      (if after.pitch < before.pitch { sinks_to(line, before.start, after.start) })
+        and (if after.pitch > before.pitch { climbs_to(line, before.start, after.start) })
     }
   }
+}
+
+// The line is lower at `to` than at `from`, and was no lower on the way.
+pub spec fn sinks_to(line: Line, from: Slot, to: Slot) -> Bool {
+  (some(start), some(end)) = (line[from], line[to]) else return false
+  end < start and every slot in from..to { line[slot] is some(height) and end <= height }
+}
+
+// The line is higher at `to` than at `from`, and was no higher on the way.
+pub spec fn climbs_to(line: Line, from: Slot, to: Slot) -> Bool {
+  (some(start), some(end)) = (line[from], line[to]) else return false
+  end > start and every slot in from..to { line[slot] is some(height) and end >= height }
 }
 
 pub fn Tune.silent(limits: Limits) -> Tune { Tune { limits, line: empty_line, notes: [] } }
@@ -127,9 +137,8 @@ fn covers_line(line: Line, notes: [Note]) -> Bool {
 }
 
 fn moves_with(line: Line, before: Note, after: Note) -> Bool {
-  if before.end() < after.start { return true }
-  (some(from), some(to)) = (line[before.start], line[after.start]) else return false
-  (to < from or after.pitch >= before.pitch) and (to > from or after.pitch <= before.pitch)
+  if before.end() != after.start or before.pitch == after.pitch { return true }
+  heading(line, before.start, after.start) == if after.pitch < before.pitch { :down } else { :up }
 }
 
 fn is_singable(limits: Limits, notes: [Note]) -> Bool {
@@ -185,7 +194,9 @@ pub proof fn climb_never_ends_in_a_fall(tune: Tune, foot: Slot, index: Int) {
   require 1 <= index < tune.notes.size
 
   spec top = tune.notes[index].start
+
   require foot < top and rises(tune.line, foot, top) and tune.line[foot] != tune.line[top]
+
   claim tune.notes[index - 1].pitch <= tune.notes[index].pitch
 
   prove tune.line[top - 1] is not none

@@ -72,7 +72,8 @@ spec fn can_move(
   limits.leap.allows(from, to)
     and (before.end() < after.start
       or from == to
-      or leans(line, before.start, after.start, from, to))
+      or (from < to and climbs_to(line, before.start, after.start))
+      or (from > to and sinks_to(line, before.start, after.start)))
 }
 
 // Whether the line goes the same way between two slots as a step between two pitches.
@@ -93,9 +94,8 @@ spec fn is_spot_for(spot: Spot, drafts: [Draft], index: Int, limits: Limits, lin
 
   (before, span) = (drafts[max(index - 1, 0)].span, drafts[index].span)
   is_free = index == 0 or before.end() < span.start
-  (some(from), some(to)) = (line[before.start], line[span.start]) else return false
-  spot.may_rise == (is_free or to > from)
-    and spot.may_fall == (is_free or to < from)
+  spot.may_rise == (is_free or climbs_to(line, before.start, span.start))
+    and spot.may_fall == (is_free or sinks_to(line, before.start, span.start))
     and every pitch: Pitch {
       spot.choices.has(pitch)
         == if drafts[index].pin() is some(pin) {

@@ -62,3 +62,13 @@ test "an open menu keeps its own keys" {
   tab.press_in("E minor", "space")
   expect tab.is_visible("Bar 1: E minor") and tab.is_visible("Play")
 }
+
+test "leaning on S doesn't push one's own tune out of Undo's reach" {
+  set_time_limit(120s)
+  tab = open_tab("/")
+  tab.key_down("s")
+  for _ in 0..200 { tab.key_repeat("s") }
+  tab.key_up("s")
+  while tab.is_enabled("Undo") { tab.click("Undo") }
+  expect melody(tab) == opening_melody
+}

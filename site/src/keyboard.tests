@@ -72,3 +72,37 @@ test "leaning on S doesn't push one's own tune out of Undo's reach" {
   while tab.is_enabled("Undo") { tab.click("Undo") }
   expect melody(tab) == opening_melody
 }
+
+test "a held key changes the tune just once, as a shortcut or on a button" {
+  set_time_limit(120s)
+  tab = open_tab("/")
+  (target, name) = each(
+    (sky, "s"),
+    (sky, "n"),
+    ("Surprise me", "enter"),
+    ("New take", "enter"),
+    ("Clear", "enter"),
+    ("Peaks", "enter"),
+    ("Lively", "enter"),
+  )
+
+  tab.focus(target)
+  tab.key_down(name)
+  for _ in 0..3 { tab.key_repeat(name) }
+  tab.key_up(name)
+  tab.click("Undo")
+  expect melody(tab) == opening_melody and tab.is_disabled("Undo")
+}
+
+test "Undo and Redo do go on while their keys are held" {
+  tab = open_tab("/")
+  press_all(tab, "s s s")
+  last = melody(tab)
+  tab.key_down("ctrl")
+  tab.key_down("z")
+  for _ in 0..2 { tab.key_repeat("z") }
+  expect melody(tab) == opening_melody
+  tab.key_down("shift")
+  for _ in 0..3 { tab.key_repeat("z") }
+  expect melody(tab) == last
+}

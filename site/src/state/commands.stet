@@ -28,8 +28,9 @@ pub fn hear(event: KeyEvent) {
   // An open menu needs Space for picking its items.
   if not Window.find("[role=menu]", "role").is_empty() { return }
   order = @listener.press(event, @all) else return
+  if event.repeat and order is not :undo | :redo { return }
   match order {
-    :play => if not event.repeat { player.toggle() }
+    :play => player.toggle()
     :pick_up(tool) => pen.choose(tool)
     :vary => studio.vary()
     :surprise => studio.surprise()

@@ -52,3 +52,12 @@ test "a second finger doesn't disturb the one that's drawing" {
   tab.finger_up()
   expect melody(tab) == level_melody
 }
+
+test "the mouse still draws after a stray press of Enter" {
+  tab = open_tab("/")
+  tab.click("Clear")
+  drag_through(tab, [(0, "E4"), (4, "E4")])
+  tab.press("enter")
+  drag_through(tab, [(8, "G4"), (12, "G4")])
+  expect melody(tab) == "EG"
+}

@@ -61,3 +61,12 @@ test "the mouse still draws after a stray press of Enter" {
   drag_through(tab, [(8, "G4"), (12, "G4")])
   expect melody(tab) == "EG"
 }
+
+test "whatever keys came before it, a drag draws just its own line" {
+  set_time_limit(120s)
+  tab = open_tab("/")
+  tab.focus(sky)
+  for _ in 0..2 { tab.press(each("enter", "right", "escape")) }
+  drag_through(tab, [(0, "G4"), (15, "G4")])
+  expect melody(tab) == level_melody and tab.count(css(".sweep")) == 0
+}

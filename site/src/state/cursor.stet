@@ -12,7 +12,11 @@ pub var place = Point { tick: middle_tick(0), height: max_height / 2 }
 // A pointer gives the sky the focus too, and then the cursor would only be in the way.
 pub var is_wanted = true
 
-pub fn put_away() { @is_wanted = false }
+// A pointer takes the pen over, so a stroke that the keys began is dropped.
+pub fn put_away() {
+  @is_wanted = false
+  pen.lose(keyboard)
+}
 
 pub fn steer(event: KeyEvent) {
   if event.alt or event.ctrl or event.meta { return }

@@ -84,3 +84,11 @@ test "the MIDI file has the tune's tempo, pitches and lengths" {
   c_then_e = "4d54726b 00000018 00c035 00903c64 60803c00 00904064 30804000 9670ff2f00"
   expect codec.hex(tab.downloads()[0].body) == (header + tempo + c_then_e).replace(" ", "")
 }
+
+test "changes to a shared tune outlast a reload" {
+  tab = open_tab(link_from_friend().0)
+  tab.click("Lively")
+  changed = melody(tab)
+  tab.reload()
+  expect melody(tab) == changed
+}

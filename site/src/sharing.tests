@@ -92,3 +92,30 @@ test "changes to a shared tune outlast a reload" {
   tab.reload()
   expect melody(tab) == changed
 }
+
+type Exit = back | button | other_link | broken_link | failed_save
+
+test "however a shared tune is left, going back finds it as it was" {
+  (link, _) = link_from_friend()
+  tab = with_empty_sky()
+  tab.visit(link)
+  tab.click("Surprise me")
+  tab.type("Tempo", "150")
+  changed = melody(tab)
+  way_out = Exit.all[each(0..5)]
+  match way_out {
+    :back => tab.back()
+    :button => tab.click("Back to my tune")
+    :other_link => tab.visit(link)
+    :broken_link => tab.visit(link[..200])
+    :failed_save => {
+      tab.set_storage_full(true)
+      tab.click("Keep it")
+      tab.click("Replace")
+    }
+  }
+
+  if each(false, true) { tab.reload() }
+  if way_out == :back { tab.forward() } else if way_out != :failed_save { tab.back() }
+  expect melody(tab) == changed and tab.value("Tempo") == "150" and tab.is_visible("Keep it")
+}

@@ -103,7 +103,8 @@ tunes that keep them, and that there's no way round it. The rest are proved of t
   page tries quicker notes, in just the bars that need them.
 - **New take** tries 30 variations. If they all sound the same, it says that there's no other way.
 - **Unpinned notes outside a stroke** prefer to stay, but may move to suit it.
-- **A link** never replaces your saved tune unless you choose to keep it.
+- **A link** never replaces your saved tune unless you choose to keep it. Until then, your changes
+  to it are in the page's address, so a reload keeps them and Back returns to them.
 - **An older link or saved tune** may step against a turn in the line beneath a held note. It opens
   with all its notes, and that turn is leveled.
 

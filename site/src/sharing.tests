@@ -119,3 +119,15 @@ test "however a shared tune is left, going back finds it as it was" {
   if way_out == :back { tab.forward() } else if way_out != :failed_save { tab.back() }
   expect melody(tab) == changed and tab.value("Tempo") == "150" and tab.is_visible("Keep it")
 }
+
+test "changing a shared tune moves neither the focus nor the page, and can be undone" {
+  (link, theirs) = link_from_friend()
+  tab = open_tab(link)
+  tab.resize(390, 500)
+  tab.focus("Lively")
+  top = tab.bounding_box("Lively").y
+  tab.press("enter")
+  expect melody(tab) != theirs and tab.is_focused("Lively") and tab.bounding_box("Lively").y == top
+  tab.press("ctrl+z")
+  expect melody(tab) == theirs and tab.address() == link
+}

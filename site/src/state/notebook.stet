@@ -26,7 +26,11 @@ pub live can_undo = @history.can_undo()
 pub live can_redo = @history.can_redo()
 
 fn store(next: Piece) {
-  if @is_guest { @guest = next } else { @saved.set(code.encode(next)) }
+  if not @is_guest { return @saved.set(code.encode(next)) }
+
+  // The address follows a shared tune, so that a reload or Back finds its changes.
+  @guest = next
+  router.replace("/#{code.encode(next)}")
 }
 
 // Makes one step of the history.
@@ -51,19 +55,21 @@ pub fn step_forward() {
 task open_link {
   restart on router.fragment()
 
+  // Only this file replaces the address, and then the right piece is already open.
+  if router.arrival == :replaced { return }
   @guest = code.decode(router.fragment())
   @history.clear()
   if @guest is none and not router.fragment().is_empty() {
     toasts.show("That link's tune couldn't be read. It may have been cut short.", kind: :warning)
-    leave_guest()
+    router.replace("/")
   }
 }
 
-pub fn leave_guest() { router.replace("/") }
+pub fn leave_guest() { router.push("/") }
 
 pub fn keep_guest() {
   @saved.set(code.encode(@piece))
-  leave_guest()
+  if not @saved.has_failed { leave_guest() }
 }
 
 pub live has_own = not @saved.value.is_empty()

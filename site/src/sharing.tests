@@ -131,3 +131,10 @@ test "changing a shared tune moves neither the focus nor the page, and can be un
   tab.press("ctrl+z")
   expect melody(tab) == theirs and tab.address() == link
 }
+
+test "a broken link doesn't take Undo away from one's own tune" {
+  tab = with_empty_sky()
+  tab.visit("/#abc")
+  tab.press("ctrl+z")
+  expect melody(tab) == opening_melody
+}

@@ -138,3 +138,42 @@ test "a broken link doesn't take Undo away from one's own tune" {
   tab.press("ctrl+z")
   expect melody(tab) == opening_melody
 }
+
+test "one's own steps can be undone after any look at a link, which adds none to them" {
+  (link, _) = link_from_friend()
+  tab = with_empty_sky()
+  tab.visit(link)
+  tab.click("Surprise me")
+  match each(Exit.back, Exit.button, Exit.broken_link) {
+    :back => tab.back()
+    :button => tab.click("Back to my tune")
+    else => tab.visit(link[..200])
+  }
+
+  tab.press("ctrl+z")
+  expect melody(tab) == opening_melody and tab.is_disabled("Undo")
+}
+
+test "a shared tune's steps are its own, whatever another tab saves" {
+  (link, theirs) = link_from_friend()
+  tab = with_empty_sky()
+  tab.visit(link)
+  tab.click("Clear")
+  open_tab("/").click("Surprise me")
+  tab.press("ctrl+z")
+  expect melody(tab) == theirs and tab.is_disabled("Undo")
+
+  // Nor do they carry over to the next link.
+  tab.click("Clear")
+  tab.visit(link)
+  expect melody(tab) == theirs and tab.is_disabled("Undo")
+}
+
+test "Undo brings back a tune that was replaced by a shared one" {
+  tab = with_empty_sky()
+  tab.visit(link_from_friend().0)
+  tab.click("Keep it")
+  tab.click("Replace")
+  tab.press("ctrl+z")
+  expect melody(tab) == ""
+}

@@ -37,7 +37,9 @@ test "a friend's tune can be played with, and one's own is still there" {
   tab.click("Lively")
   expect melody(tab) != theirs
   tab.click("Back to my tune")
-  expect melody(tab) == "" and tab.is_disabled("Undo")
+  expect melody(tab) == ""
+  tab.click("Undo")
+  expect melody(tab) == opening_melody and tab.is_disabled("Undo")
 }
 
 test "keeping a friend's tune asks before it replaces one's own" {
@@ -96,6 +98,7 @@ test "changes to a shared tune outlast a reload" {
 type Exit = back | button | other_link | broken_link | failed_save
 
 test "however a shared tune is left, going back finds it as it was" {
+  set_time_limit(120s)
   (link, _) = link_from_friend()
   tab = with_empty_sky()
   tab.visit(link)

@@ -8,10 +8,13 @@ import ../rules/arrangement { Playback }
 import ../rules/flights { opening_song }
 import ../rules/song { Song }
 
-var history = History<Song>.new(max_steps: 200)
+const undo_steps = 200
+
+var own_history = History<Song>.new(max_steps: undo_steps)
+var guest_history = History<Song>.new(max_steps: undo_steps)
 
 // After another tab has saved, Undo here would erase its work.
-live saved = storage.slot("piece", "", on.outside_change: @history.clear())
+live saved = storage.slot("piece", "", on.outside_change: @own_history.clear())
 live own = code.decode(@saved.value) else Piece { song: opening_song(), playback: Playback {} }
 
 // A piece from a link is held apart, so that opening one can't cost someone their own.
@@ -22,8 +25,8 @@ live piece = @guest else @own
 pub live current = @piece.song
 pub live playback = @piece.playback
 pub live is_guest = @guest is not none
-pub live can_undo = @history.can_undo()
-pub live can_redo = @history.can_redo()
+pub live can_undo = if @is_guest { @guest_history.can_undo() } else { @own_history.can_undo() }
+pub live can_redo = if @is_guest { @guest_history.can_redo() } else { @own_history.can_redo() }
 
 fn store(next: Piece) {
   if not @is_guest { return @saved.set(code.encode(next)) }
@@ -36,7 +39,7 @@ fn store(next: Piece) {
 // Makes one step of the history.
 pub fn set_song(next: Song) {
   if next == @current { return }
-  @history.record(@current)
+  if @is_guest { @guest_history.record(@current) } else { @own_history.record(@current) }
   store(Piece { ..@piece, song: next })
 }
 
@@ -44,12 +47,14 @@ pub fn set_playback(next: Playback) { store(Piece { ..@piece, playback: next }) 
 
 pub fn step_back() {
   var next = copy @piece
-  if @history.undo(edit next.song) { store(next) }
+  edit history = if @is_guest { @guest_history } else { @own_history }
+  if history.undo(edit next.song) { store(next) }
 }
 
 pub fn step_forward() {
   var next = copy @piece
-  if @history.redo(edit next.song) { store(next) }
+  edit history = if @is_guest { @guest_history } else { @own_history }
+  if history.redo(edit next.song) { store(next) }
 }
 
 task open_link {
@@ -58,7 +63,7 @@ task open_link {
   // Only this file replaces the address, and then the right piece is already open.
   if router.arrival == :replaced { return }
   @guest = code.decode(router.fragment())
-  @history.clear()
+  @guest_history.clear()
   if @guest is none and not router.fragment().is_empty() {
     toasts.show("That link's tune couldn't be read. It may have been cut short.", kind: :warning)
     router.replace("/")
@@ -68,6 +73,7 @@ task open_link {
 pub fn leave_guest() { router.push("/") }
 
 pub fn keep_guest() {
+  if @current != @own.song { @own_history.record(@own.song) }
   @saved.set(code.encode(@piece))
   if not @saved.has_failed { leave_guest() }
 }

@@ -1,5 +1,5 @@
 import codec
-import test_tabs { BrowserTab, css, open_tab }
+import test_tabs { BrowserTab, css, open_blank_tab, open_tab }
 import ./helpers { melody, opening_melody, pin, pinned }
 
 with test_tabs
@@ -179,4 +179,23 @@ test "Undo brings back a tune that was replaced by a shared one" {
   tab.click("Replace")
   tab.press("ctrl+z")
   expect melody(tab) == ""
+}
+
+// Opens the page in a browser that has this text saved as its tune.
+fn with_saved(text: Str) -> BrowserTab {
+  tab = open_blank_tab()
+  tab.store(:local, "piece", text)
+  tab.visit("/")
+  tab
+}
+
+fn is_kept(tab: BrowserTab, text: Str) -> Bool {
+  tab.stored_keys(:local).any(name => tab.stored(:local, name) == text)
+}
+
+test "a saved tune from a newer page isn't erased by this one" {
+  newer = "\"02{link_from_friend().0[4..]}\""
+  tab = with_saved(newer)
+  tab.type("Tempo", "90")
+  expect is_kept(tab, newer)
 }

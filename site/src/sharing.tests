@@ -199,3 +199,26 @@ test "a saved tune from a newer page isn't erased by this one" {
   tab.type("Tempo", "90")
   expect is_kept(tab, newer)
 }
+
+test "whatever is saved and can't be read is reported, and outlasts any first change" {
+  (link, _) = link_from_friend()
+  whole = link[2..]
+  saved = each("\"{whole[..200]}\"", "\"{whole}00\"", "\"{whole[..4]}09{whole[6..]}\"", whole, "7")
+  tab = with_saved(saved)
+  expect tab.has_text(css(".alert"), "couldn't be read") and melody(tab) == opening_melody
+  if each(false, true) {
+    tab.click("Surprise me")
+  } else {
+    tab.visit(link)
+    tab.click("Keep it")
+    tab.click("Replace")
+  }
+
+  expect is_kept(tab, saved) and tab.count(css(".alert")) == 0
+}
+
+test "a saved tune that can be read opens with no warning" {
+  (link, theirs) = link_from_friend()
+  tab = with_saved("\"{link[2..]}\"")
+  expect melody(tab) == theirs and tab.count(css(".alert")) == 0
+}

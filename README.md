@@ -105,6 +105,8 @@ tunes that keep them, and that there's no way round it. The rest are proved of t
 - **Unpinned notes outside a stroke** prefer to stay, but may move to suit it.
 - **A link** never replaces your saved tune unless you choose to keep it. Until then, your changes
   to it are in the page's address, so a reload keeps them and Back returns to them.
+- **A saved tune that can't be read** is reported, and the opening tune is shown. At the first change
+  it's set aside in the browser's storage, as `piece.unread`.
 - **Undo** goes back 200 changes, until the page is reloaded or another tab changes the tune. A
   shared tune has its own steps, and keeping it is one step of yours.
 - **An older link or saved tune** may step against a turn in the line beneath a held note. It opens

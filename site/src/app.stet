@@ -22,7 +22,14 @@ view Page() {
       </hgroup>
       <div class="row"><Help/><ShareMenu/></div>
     </header>
-    if notebook.is_guest { <GuestNotice/> }
+    if notebook.is_guest {
+      <GuestNotice/>
+    } else if notebook.is_own_unreadable {
+      <div class="alert warning">
+        "Your saved tune couldn't be read. It may be from a newer version of this page, so try "
+        "reloading. If you change this tune, it takes that one's place."
+      </div>
+    }
     <Toolbar/>
     <Stage song={pen.preview}/>
     <Settings/>

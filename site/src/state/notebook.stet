@@ -1,4 +1,5 @@
 // The piece that's open, where it's kept, and its history.
+import json
 import router
 import storage
 import extra/undo { History }
@@ -14,7 +15,7 @@ var own_history = History<Song>.new(max_steps: undo_steps)
 var guest_history = History<Song>.new(max_steps: undo_steps)
 
 // After another tab has saved, Undo here would erase its work.
-live saved = storage.slot("piece", "", on.outside_change: @own_history.clear())
+live saved = storage.slot("piece", "", from_text: readable_code, on.outside_change: @own_history.clear())
 live own = code.decode(@saved.value) else Piece { song: opening_song(), playback: Playback {} }
 
 // A piece from a link is held apart, so that opening one can't cost someone their own.
@@ -27,6 +28,12 @@ pub live playback = @piece.playback
 pub live is_guest = @guest is not none
 pub live can_undo = if @is_guest { @guest_history.can_undo() } else { @own_history.can_undo() }
 pub live can_redo = if @is_guest { @guest_history.can_redo() } else { @own_history.can_redo() }
+
+// Before the slot saves over a text that this turns down, it copies that to "piece.unread".
+fn readable_code(text: Str) -> Text? {
+  found = try json.try_decode<Text>(text)
+  if code.decode(found) is none { none } else { found }
+}
 
 fn store(next: Piece) {
   if not @is_guest { return @saved.set(code.encode(next)) }
@@ -78,4 +85,5 @@ pub fn keep_guest() {
   if not @saved.has_failed { leave_guest() }
 }
 
-pub live has_own = not @saved.value.is_empty()
+pub live is_own_unreadable = @saved.is_unreadable
+pub live has_own = @is_own_unreadable or not @saved.value.is_empty()

@@ -76,3 +76,11 @@ test "a new take says so if everything is pinned" {
   tab.click("New take")
   expect tab.has_text(css(".toast"), "no other way to sing this")
 }
+
+test "a new take doesn't say that there's no other way to sing one free note" {
+  tab = open_tab("/")
+  tab.click("Clear")
+  drag_through(tab, [(0, "C4"), (2, "C4")])
+  tab.click("New take")
+  expect melody(tab) != "C" or not tab.has_text(css(".toast"), "no other way")
+}

@@ -84,3 +84,22 @@ test "a new take doesn't say that there's no other way to sing one free note" {
   tab.click("New take")
   expect melody(tab) != "C" or not tab.has_text(css(".toast"), "no other way")
 }
+
+test "if a new take says that there's no other way, no landscape or rhythm finds one" {
+  set_time_limit(120s)
+  tab = open_tab("/")
+  pin(tab, 0, 63)
+
+  // Slot 15 is a breath, so that frees nothing.
+  freed = each(0, 4, 12, 15, 36, 56)
+  pin(tab, freed, freed)
+  tab.click("New take")
+  if tab.count(css(".toast"), showing: "no other way") > 0 {
+    for choice in ["Canyon", "Moor", "Peaks", "Calm", "Lively"] {
+      tab.click(choice)
+      expect melody(tab) == opening_melody
+    }
+  } else {
+    expect melody(tab) != opening_melody or tab.has_text(css(".toast"), "No new take turned up")
+  }
+}

@@ -101,7 +101,7 @@ tunes that keep them, and that there's no way round it. The rest are proved of t
 - **When pins and the other rules disagree, the change is refused** and explained. That happens if
   you erase everything between two distant pins, or choose a range that leaves one out. First the
   page tries quicker notes, in just the bars that need them.
-- **New take** tries 30 variations. If they all sound the same, it says that there's no other way.
+- **New take** tries 30 variations. If they all sound the same, it says that none turned up.
 - **Unpinned notes outside a stroke** prefer to stay, but may move to suit it.
 - **A link** never replaces your saved tune unless you choose to keep it. Until then, your changes
   to it are in the page's address, so a reload keeps them and Back returns to them.

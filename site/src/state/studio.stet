@@ -45,8 +45,12 @@ pub fn set_chord(bar: Int, chord: Chord) { restyle(it => it.chords[bar] = chord)
 pub fn set_pace(pace: Pace) { restyle(it => it.pace = pace) }
 
 pub fn vary() {
+  if notebook.current.tune.notes.all(note => note.is_pinned) {
+    return refuse("There's no other way to sing this. Draw more, or unpin some notes.")
+  }
+
   next = notebook.current.varied()
-    else return refuse("There's no other way to sing this. Draw more, or unpin some notes.")
+    else return refuse("No new take turned up. Try bending a note, or another chord or rhythm.")
   change(next)
 }
 

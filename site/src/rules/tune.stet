@@ -61,7 +61,8 @@ pub spec fn limits_leaps(notes: [Note], limits: Limits) -> Bool {
     })
 }
 
-// Within a phrase, the tune never steps against the line.
+// Within a phrase, the tune never steps against the line, even after a note that's held through a
+// turn.
 pub spec fn follows_line(notes: [Note], line: Line) -> Bool {
   every i in 1..notes.size {
     (before, after) = (notes[i - 1], notes[i])

@@ -15,7 +15,9 @@ var own_history = History<Song>.new(max_steps: undo_steps)
 var guest_history = History<Song>.new(max_steps: undo_steps)
 
 // After another tab has saved, Undo here would erase its work.
-live saved = storage.slot("piece", "", from_text: readable_code, on.outside_change: @own_history.clear())
+live saved =
+  storage.slot("piece", "", from_text: readable_code, on.outside_change: @own_history.clear())
+
 live own = code.decode(@saved.value) else Piece { song: opening_song(), playback: Playback {} }
 
 // A piece from a link is held apart, so that opening one can't cost someone their own.

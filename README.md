@@ -8,6 +8,24 @@ a staff. It's written in Stet, whose pages are experimental, and has been tried 
     stet test           # needs Chromium
     stet prove
 
+## Questions for the owner
+
+- **Should a rising drag across a pin be allowed to step down?** A pin holds the old line beneath
+  it, so a low, rising drag over a high pin shows a spike, and the tune comes down from it. Lifting
+  the pen on a pin leaves no breath, either. The drag could instead keep every later note at the
+  pin's pitch or above, or be refused.
+- **Should the leap back to the start be limited after a whole bar's rest?** It isn't if the first
+  or last bar is empty, though a leap across any other rest is. Limiting it would flatten a climb
+  that's only partly drawn.
+- **Should changing one hill's chord leave the other bars alone?** It refits every unpinned note. In
+  a tune that's been redrawn in places, a new last chord changed bars 1 to 5 about one time in four.
+- **Should Bend do nothing on a pinned note?** The note stays, but the line on each side of it
+  moves.
+- **Are the calm rhythm's leaps too many?** Only two fifths of its moves are steps. More steps would
+  take more notes, or a tune that's farther from the line.
+- **Must a save outlast a crash of the browser?** A killed browser can lose the last minute. Stet's
+  `:unsent` storage wouldn't, but the tunes that are already saved would have to be moved to it.
+
 ## How to use it
 
 Press **Play**, and drag across the sky. Steep slopes and bends make quick notes, and lifting the
@@ -31,7 +49,7 @@ pen leaves a breath. Draw over any stretch to replace it.
 - Within a phrase, the tune steps down only where the line is lower than it was as the last note
   began, and has been no lower since. Steps up are the same, the other way. So the tune never steps
   down where the line has been climbing, and along a stretch that never dips, no note that begins
-  there is lower than an earlier one.
+  there is lower than an earlier one. Those that begin along a level stretch share a pitch.
 - Notes sound just where the line is drawn, one at a time, and none crosses a bar line.
 
 Those are checked at every change, by `Tune.checked`. It's proved that the check accepts just the
@@ -40,7 +58,8 @@ tunes that keep them, and that there's no way round it. The rest are proved of t
 **Drawing**
 
 - Draw gives each eighth note the pen's height as it passed the middle, leaves a breath where the
-  pen is lifted, and changes nothing outside the stroke.
+  pen is lifted, and leaves the rest of the line alone. A tap draws nothing, and a stroke that
+  begins in a breath beside a phrase keeps that breath.
 - If a drag rises from left to right, whichever way it was drawn, no note that begins along it is
   lower than an earlier one, unless a pin lies between them or is one of them.
 - Erase clears just what it sweeps. Bend moves the line under the held note as far as the pen moved,
@@ -77,6 +96,9 @@ tunes that keep them, and that there's no way round it. The rest are proved of t
 - They cover the plain functions in rules/ and formats/. That the page calls those with what you
   did, and shows their answers, is tested.
 - They say nothing of a call that panics. That composing never does is tested, on generated lines.
+- No claim says that a note aims for the line's height, or that the tune takes the search's pitches.
+  With nothing pinned, a chant on one note would satisfy them all. That the notes stay near the line
+  is tested.
 - The costs are added up, so a strong beat may still leave its chord to make for a smoother tune.
 
 ### Only tested
@@ -89,7 +111,8 @@ tunes that keep them, and that there's no way round it. The rest are proved of t
 - The accompaniment, and the bytes of a MIDI file. Generated files are read back, note by note.
 - The sound. Every note of the opening tune is checked as it's played, and measured in a recording
   for its pitch, place and length. Nobody has yet judged the sound by ear.
-- That old links still open, and that a link doesn't replace your own tune.
+- That old links still open with their notes, and that a link doesn't replace your own tune.
+- That a reload, a link, another tab or a held key doesn't lose your work, as described below.
 
 ## Where the brief was silent
 
@@ -105,8 +128,8 @@ tunes that keep them, and that there's no way round it. The rest are proved of t
 - **Unpinned notes outside a stroke** prefer to stay, but may move to suit it.
 - **A link** never replaces your saved tune unless you choose to keep it. Until then, your changes
   to it are in the page's address, so a reload keeps them and Back returns to them.
-- **A saved tune that can't be read** is reported, and the opening tune is shown. At the first change
-  it's set aside in the browser's storage, as `piece.unread`.
+- **A saved tune that can't be read** is reported, and the opening tune is shown. At the first
+  change it's set aside in the browser's storage, as `piece.unread`.
 - **Undo** goes back 200 changes, until the page is reloaded or another tab changes the tune. A
   shared tune has its own steps, and keeping it is one step of yours.
 - **An older link or saved tune** may step against a turn in the line beneath a held note. It opens

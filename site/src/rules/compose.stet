@@ -1,6 +1,6 @@
 // Turns a line into a tune: first its rhythm, and then its pitches.
 import ./limits { Limits }
-import ./line { Line, Slot, bar_count, heading, max_height, slot_count, slots_per_bar }
+import ./line { Bar, Line, Slot, bar_count, heading, max_height, slot_count, slots_per_bar }
 import ./note { Note }
 import ./pitch { Pitch }
 import ./rhythm { Span, choose_rhythm }
@@ -22,6 +22,17 @@ pub spec fn has_pins(tune: Tune, notes: [Note]) -> Bool {
   every note in notes {
     if note.is_pinned { tune.notes.has(note) }
   }
+}
+
+// The two tunes differ only in the pitches of this bar's unpinned notes.
+pub spec fn is_same_outside(bar: Bar, before: Tune, after: Tune) -> Bool {
+  after.limits == before.limits
+    and after.line == before.line
+    and after.notes.size == before.notes.size
+    and every i, note in before.notes {
+      may_move = note.start / slots_per_bar == bar and not note.is_pinned
+      after.notes[i] == if may_move { Note { ..note, pitch: after.notes[i].pitch } } else { note }
+    }
 }
 
 // The notes in `kept` keep their rhythm where they can, and the pinned ones always keep

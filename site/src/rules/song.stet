@@ -1,8 +1,9 @@
 // A tune with its style, and the ways to change one. A change returns none if the pinned notes
 // leave no way to keep the rules.
-import ./compose { compose, has_pins }
+import ./chord { Chord }
+import ./compose { compose, has_pins, is_same_outside }
 import ./limits { Limits, Voice }
-import ./line { Line, slot_count }
+import ./line { Bar, Line, slot_count }
 import ./note { Note }
 import ./style { Landscape, Style }
 import ./tune { Tune }
@@ -84,6 +85,23 @@ pub fn Song.with_style(self, style: Style) -> Song? {
 
   if style == @style { return self }
   Song { tune: try compose(@tune.limits, @tune.line, style, @pins()), style }
+}
+
+// A new chord on one hill may move that bar's unpinned notes up or down, and does nothing else.
+pub fn Song.with_chord(self, bar: Bar, chord: Chord) -> Song? {
+  claim result is not none
+  claim if result is some(after) { keeps_pins(self, after) }
+  claim if result is some(after) { is_same_outside(bar, @tune, after.tune) }
+  claim if result is some(after) {
+    after.style == Style { ..@style, chords: after.style.chords }
+      and every i, was in @style.chords {
+        after.style.chords[i] == if i == bar { chord } else { was }
+      }
+  }
+
+  var style = @style
+  style.chords[bar] = chord
+  @with_style(style)
 }
 
 pub fn Song.with_limits(self, limits: Limits) -> Song? {

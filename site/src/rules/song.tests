@@ -1,3 +1,4 @@
+import ./flights { random_flight }
 import ./line { Height, Slot, empty_line }
 import ./pitch { pitch_name }
 
@@ -83,4 +84,29 @@ test "no step goes against the way that the line is moving" (moves: [Move; 63], 
   for slot in 1..slot_count {
     expect (heard[slot] - heard[slot - 1]) * (heights[slot] - heights[slot - 1]) >= 0
   }
+}
+
+test "a new chord changes only the unpinned pitches of its bar, however the tune was made" (
+  seeds: [u64; 2],
+  patched: Slot,
+  pinned: [Slot; 4],
+  within: Limits,
+  hill: Bar,
+  harmony: Chord,
+) {
+  set_time_limit(120s)
+
+  // A tune that's been redrawn in one place isn't the one that its line would get afresh.
+  var drawn = random_flight(seeds[0])
+  var before = song_of(drawn, within: within)
+  for slot in patched..min(patched + 6, slot_count) { drawn[slot] = random_flight(seeds[1])[slot] }
+  before = before.redrawn(drawn) else panic("refused with nothing pinned")
+  for slot in pinned { before = before.with_pins(slot, slot, true) }
+
+  after = before.with_chord(hill, harmony) else panic("refused")
+  expect after.tune.line == drawn and after.style.chords[hill] == harmony
+  expect after.tune.notes.map(it => (it.start, it.length))
+    == before.tune.notes.map(it => (it.start, it.length))
+  expect after.tune.notes.filter(it => it.is_pinned or it.start / 8 != hill)
+    == before.tune.notes.filter(it => it.is_pinned or it.start / 8 != hill)
 }

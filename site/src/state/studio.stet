@@ -4,7 +4,7 @@ import ../rules/arrangement { Playback }
 import ../rules/chord { Chord }
 import ../rules/flights { opening_song, random_flight }
 import ../rules/limits { Leap, Limits }
-import ../rules/line { empty_line, slot_count }
+import ../rules/line { Bar, empty_line, slot_count }
 import ../rules/pitch { pitch_name }
 import ../rules/rhythm { Pace }
 import ../rules/song { Song }
@@ -41,7 +41,7 @@ pub fn set_landscape(landscape: Landscape) {
   restyle(it => it = Style { ..it, landscape, chords: landscape.chords })
 }
 
-pub fn set_chord(bar: Int, chord: Chord) { restyle(it => it.chords[bar] = chord) }
+pub fn set_chord(bar: Bar, chord: Chord) { change(notebook.current.with_chord(bar, chord)) }
 pub fn set_pace(pace: Pace) { restyle(it => it.pace = pace) }
 
 pub fn vary() {

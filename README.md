@@ -17,8 +17,6 @@ a staff. It's written in Stet, whose pages are experimental, and has been tried 
 - **Should the leap back to the start be limited after a whole bar's rest?** It isn't if the first
   or last bar is empty, though a leap across any other rest is. Limiting it would flatten a climb
   that's only partly drawn.
-- **Should changing one hill's chord leave the other bars alone?** It refits every unpinned note. In
-  a tune that's been redrawn in places, a new last chord changed bars 1 to 5 about one time in four.
 - **Should Bend do nothing on a pinned note?** The note stays, but the line on each side of it
   moves.
 - **Are the calm rhythm's leaps too many?** Only two fifths of its moves are steps. More steps would
@@ -71,6 +69,8 @@ tunes that keep them, and that there's no way round it. The rest are proved of t
 
 - Redrawing leaves each pinned note's pitch, place and length untouched. So do bending, erasing, a
   new take, and changing the chords, the rhythm or the limits.
+- Changing one hill's chord changes only the pitches of that bar's unpinned notes. Every note keeps
+  its place and length, and the line stays.
 - A new line or new limits are refused only if no tune at all, in any rhythm, could keep the rules,
   the pins and the line under them. With nothing pinned they're never refused. New chords or a new
   rhythm never are.
@@ -106,6 +106,8 @@ tunes that keep them, and that there's no way round it. The rest are proved of t
 - How whole tunes turn out. Over 42 flights in each landscape and rhythm, at least nine in ten
   strong beats have a chord note, the notes stay near the line, and wide leaps are rare. Two thirds
   of the moves are steps in the default rhythm, and two fifths in the calm one.
+- That a bar's notes move to suit its new chord. Over 42 flights, at least four in five of its
+  strong beats get a note of that chord.
 - That the rhythm follows the bends, and that unpinned notes outside a stroke prefer to stay.
 - Turning a pointer's place into a time and a height, and all that's drawn.
 - The accompaniment, and the bytes of a MIDI file. Generated files are read back, note by note.
@@ -124,6 +126,9 @@ tunes that keep them, and that there's no way round it. The rest are proved of t
 - **When pins and the other rules disagree, the change is refused** and explained. That happens if
   you erase everything between two distant pins, or choose a range that leaves one out. First the
   page tries quicker notes, in just the bars that need them.
+- **A new chord on one hill** moves that bar's notes only as far as the rules and the notes on each
+  side allow, so a level stretch that runs into the next bar stays. A landscape, a rhythm, new limits
+  and New take refit the whole tune.
 - **New take** tries 30 variations. If they all sound the same, it says that none turned up.
 - **Unpinned notes outside a stroke** prefer to stay, but may move to suit it.
 - **A link** never replaces your saved tune unless you choose to keep it. Until then, your changes

@@ -12,10 +12,11 @@ import ./tune { Tune, climbs_to, closes_loop, fits_line, keeps_rules, sinks_to }
 part proofs/compose
 
 // A note that's waiting for its pitch. `kept` is the note that was there before, if it stays.
-data Draft { span: Span, kept: Note? = none }
+// One that's settled is treated as a pin, though nobody pinned it.
+data Draft { span: Span, kept: Note? = none, is_settled: Bool = false }
 
 fn Draft.pin(self) -> Note? {
-  if @kept is some(note) and note.is_pinned { note } else { none }
+  if @kept is some(note) and (note.is_pinned or @is_settled) { note } else { none }
 }
 
 pub spec fn has_pins(tune: Tune, notes: [Note]) -> Bool {
@@ -82,6 +83,21 @@ pub fn compose(limits: Limits, line: Line, style: Style, kept: [Note]) -> Tune? 
   tune
 }
 
+// Chooses the pitches of one bar's unpinned notes afresh, to join the notes around them.
+pub fn refit_bar(tune: Tune, style: Style, bar: Bar) -> Tune? {
+  claim result is some(after) and is_same_outside(bar, tune, after)
+
+  drafts = tune.notes.map(note => {
+    span = Span { start: note.start, length: note.length }
+    is_free = note.start / slots_per_bar == bar and not note.is_pinned
+    if is_free { Draft { span } } else { Draft { span, kept: note, is_settled: true } }
+  })
+
+  // The pitches that it has now will always do.
+  prove can_sing(drafts, tune.notes.map(note => note.pitch), tune.limits, tune.line)
+  fit(tune.limits, tune.line, style, drafts)
+}
+
 fn draft_rhythm(line: Line, style: Style, kept: [Note]) -> List<Draft> {
   proved require fits_line(kept, line)
   claim is_drafted(result, line, slot_count)
@@ -90,7 +106,7 @@ fn draft_rhythm(line: Line, style: Style, kept: [Note]) -> List<Draft> {
   }
 
   claim every draft in result {
-    if draft.kept is some(note) { kept.has(note) }
+    if draft.kept is some(note) { kept.has(note) and not draft.is_settled }
   }
 
   var drafts = List<Draft>(), slot = 0
@@ -168,6 +184,11 @@ fn fit(limits: Limits, line: Line, style: Style, drafts: [Draft]) -> Tune? {
     every draft in drafts {
       if draft.pin() is some(pin) { tune.notes.has(pin) }
     }
+  }
+
+  claim if result is some(tune) {
+    tune.notes.size == drafts.size
+      and every i, note in tune.notes { note == drafts[i].sung_at(note.pitch) }
   }
 
   claim every pitches: List<Pitch> {

@@ -1,7 +1,7 @@
 // A tune with its style, and the ways to change one. A change returns none if the pinned notes
 // leave no way to keep the rules.
 import ./chord { Chord }
-import ./compose { compose, has_pins, is_same_outside }
+import ./compose { compose, has_pins, is_same_outside, refit_bar }
 import ./limits { Limits, Voice }
 import ./line { Bar, Line, slot_count }
 import ./note { Note }
@@ -101,7 +101,8 @@ pub fn Song.with_chord(self, bar: Bar, chord: Chord) -> Song? {
 
   var style = @style
   style.chords[bar] = chord
-  @with_style(style)
+  if style == @style { return self }
+  Song { tune: try refit_bar(@tune, style, bar), style }
 }
 
 pub fn Song.with_limits(self, limits: Limits) -> Song? {

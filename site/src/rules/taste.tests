@@ -110,3 +110,21 @@ test "a long note on a strong beat is in its own bar's chord, if that's near the
     expect in_chord.has(note.pitch) or not is_near
   }
 }
+
+test "a bar's strong beats move to its new chord, though the notes around it can't" {
+  set_time_limit(120s)
+  harmony = Chord.all[each(0..6)]
+  var strong_notes = 0, in_chord = 0
+  for flight in 0..42 {
+    before = Song.blank().redrawn(random_flight(u64(flight))) else panic("refused")
+    for hill in 0..8 {
+      if before.style.chords[hill] == harmony { continue }
+      after = before.with_chord(hill, harmony) else panic("refused")
+      strong = after.tune.notes.filter(it => it.start == 8 * hill or it.start == 8 * hill + 4)
+      strong_notes += strong.size
+      in_chord += strong.count(it => triad(harmony).has(midi_number(it.pitch) % 12))
+    }
+  }
+
+  expect 100 * in_chord / strong_notes >= 80
+}

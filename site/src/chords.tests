@@ -1,6 +1,6 @@
 // Changing one hill's chord.
 import test_tabs { BrowserTab, css, open_tab }
-import ./helpers { drag_through, written }
+import ./helpers { bars, drag_through, flight, written }
 
 with test_tabs
 
@@ -9,8 +9,6 @@ fn choose_chord(tab: BrowserTab, number: Int, label: Str) {
   tab.click(label)
   expect tab.is_visible("Bar {number}: {label}")
 }
-
-fn bars(tab: BrowserTab) -> List<Text> { List.filled_by(8, i => written(tab, i + 1)) }
 
 // A bar as it's written, without its pitches.
 fn rhythm(bar: Str) -> Text {
@@ -29,12 +27,12 @@ test "a new last chord leaves the first seven bars of a redrawn tune alone" {
 test "a new chord changes only its own bar's pitches, and is one step to undo" {
   tab = open_tab("/")
   drag_through(tab, [(48, "A3"), (52, "A3")])
-  (before, flight) = (bars(tab), tab.attribute(css(".flight"), "d"))
+  (before, drawn) = (bars(tab), flight(tab))
   choose_chord(tab, 4, "G major")
   after = bars(tab)
   expect after[..3] == before[..3] and after[4..] == before[4..]
   expect rhythm(after[3]) == "quarter quarter dotted quarter eighth rest" and after[3] != before[3]
-  expect tab.attribute(css(".flight"), "d") == flight
+  expect flight(tab) == drawn
   tab.click("Undo")
   expect tab.is_visible("Bar 4: F major") and bars(tab) == before
 }

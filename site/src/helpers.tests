@@ -59,3 +59,10 @@ pub fn written(tab: BrowserTab, number: Int) -> Text {
   label = tab.attribute(bar_button(number), "aria-label") else ""
   label.cut_text(": ").1 else ""
 }
+
+pub fn bars(tab: BrowserTab) -> List<Text> { List.filled_by(8, i => written(tab, i + 1)) }
+
+// The line, as an SVG path.
+pub fn flight(tab: BrowserTab) -> Text {
+  tab.attribute(css(".flight"), "d") else panic("the line is always a path")
+}

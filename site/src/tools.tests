@@ -1,5 +1,5 @@
 import test_tabs { BrowserTab, css, open_tab }
-import ./helpers { drag_through, melody, opening_melody, pin, pinned, press_through }
+import ./helpers { bars, drag_through, flight, melody, opening_melody, pin, pinned, press_through }
 
 with test_tabs
 
@@ -45,6 +45,18 @@ test "erasing leaves a rest, and bending moves a note" {
   tab.click("Bend")
   drag_through(tab, [(60, "C4"), (60, "C5")])
   expect tab.attribute(css(".bead"), "transform") == "translate(1190 101)"
+}
+
+test "bending a pinned note changes nothing, and the page says why" {
+  tab = open_tab("/")
+  pin(tab, 8, 8)
+  (before, drawn) = (bars(tab), flight(tab))
+  tab.click("Bend")
+  drag_through(tab, [(8, "G4"), (8, "E5")])
+  expect bars(tab) == before and flight(tab) == drawn
+  expect tab.is_visible("That note is pinned. Unpin it first.")
+  tab.click("Undo")
+  expect pinned(tab) == "" and melody(tab) == opening_melody and tab.is_disabled("Undo")
 }
 
 test "a stroke that would strand two pins is flagged, refused and explained" {

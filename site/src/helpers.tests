@@ -27,6 +27,10 @@ pub fn drag_through(tab: BrowserTab, places: [(Int, Str)]) {
   tab.pointer_up()
 }
 
+pub fn press_all(tab: BrowserTab, keys: Str) {
+  for name in keys.split(' ') { tab.press(name) }
+}
+
 pub const opening_melody = "CEFGAGED" + "EGABCBAGA" + "GACDECBA" + "BAGFEDC"
 
 // The same tune in full, a bar to a row: each note's slot, MIDI number and length in slots.

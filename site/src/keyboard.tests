@@ -1,11 +1,7 @@
-import test_tabs { BrowserTab, css, open_tab }
-import ./helpers { melody, opening_melody, pinned, sky, written }
+import test_tabs { css, open_tab }
+import ./helpers { melody, opening_melody, pinned, press_all, sky, written }
 
 with test_tabs
-
-fn press_all(tab: BrowserTab, keys: Str) {
-  for name in keys.split(' ') { tab.press(name) }
-}
 
 test "a phrase can be drawn and pinned with keys alone" {
   tab = open_tab("/")

@@ -1,5 +1,7 @@
 import test_tabs { BrowserTab, css, open_tab }
-import ./helpers { bars, drag_through, flight, melody, opening_melody, pin, pinned, press_through }
+import ./helpers {
+  bars, drag_through, flight, melody, opening_melody, pin, pinned, press_all, press_through, sky,
+}
 
 with test_tabs
 
@@ -57,6 +59,33 @@ test "bending a pinned note changes nothing, and the page says why" {
   expect tab.is_visible("That note is pinned. Unpin it first.")
   tab.click("Undo")
   expect pinned(tab) == "" and melody(tab) == opening_melody and tab.is_disabled("Undo")
+}
+
+test "a bend is turned down just if it begins on a pin, by pointer or by keyboard" {
+  set_time_limit(120s)
+  tab = open_tab("/")
+
+  // The dotted quarter in slots 12 to 14 has a note before it and a breath after it.
+  pin(tab, 12, 12)
+  (before, drawn) = (bars(tab), flight(tab))
+  tab.click("Bend")
+  (from, to) = each((11, 12), (12, 11), (14, 16), (15, 14))
+  if each(false, true) {
+    drag_through(tab, [(from, "G4"), (to, "C5")])
+  } else {
+    tab.focus(sky)
+    press_all(tab, "right ".repeat(from) + "enter up up up")
+    for _ in 0..(to - from).abs() {
+      tab.press(if to < from { "left" } else { "right" })
+    }
+
+    tab.press("enter")
+  }
+
+  expect tab.is_visible("That note is pinned. Unpin it first.") == (12 <= from <= 14)
+  expect (bars(tab) == before) == (from != 11) and (flight(tab) == drawn) == (from != 11)
+  tab.click("Undo")
+  expect pinned(tab) == if from == 11 { "D" } else { "" }
 }
 
 test "a stroke that would strand two pins is flagged, refused and explained" {

@@ -106,6 +106,9 @@ pub fn Stroke.applied_to(self, song: Song) -> Song? {
     after.style == song.style and after.tune.limits == song.tune.limits
   }
 
+  // A bend that begins on any part of a pinned note changes nothing at all.
+  claim if @tool == :bend and song.is_pinned_at(@from.slot()) { result == song }
+
   // The new line is the tool's, except beneath a pin.
   claim if result is some(after) {
     every slot in 0..slot_count {

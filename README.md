@@ -17,8 +17,6 @@ a staff. It's written in Stet, whose pages are experimental, and has been tried 
 - **Should the leap back to the start be limited after a whole bar's rest?** It isn't if the first
   or last bar is empty, though a leap across any other rest is. Limiting it would flatten a climb
   that's only partly drawn.
-- **Should Bend do nothing on a pinned note?** The note stays, but the line on each side of it
-  moves.
 - **Are the calm rhythm's leaps too many?** Only two fifths of its moves are steps. More steps would
   take more notes, or a tune that's farther from the line.
 - **Must a save outlast a crash of the browser?** A killed browser can lose the last minute. Stet's
@@ -60,8 +58,10 @@ tunes that keep them, and that there's no way round it. The rest are proved of t
   begins in a breath beside a phrase keeps that breath.
 - If a drag rises from left to right, whichever way it was drawn, no note that begins along it is
   lower than an earlier one, unless a pin lies between them or is one of them.
-- Erase clears just what it sweeps. Bend moves the line under the held note as far as the pen moved,
-  up to the sky's edge. The line beside it moves no farther, and only within three eighth notes.
+- Erase clears just what it sweeps. Bend moves the line under an unpinned note as far as the pen
+  moved, up to the sky's edge. The line beside it moves no farther, and only within three eighth
+  notes.
+- A bend that begins on any part of a pinned note changes nothing.
 - No tool moves the line under a pin.
 - Pin pins or frees just the notes that it sweeps, and moves none.
 
@@ -109,6 +109,7 @@ tunes that keep them, and that there's no way round it. The rest are proved of t
 - That a bar's notes move to suit its new chord. Over 42 flights, at least four in five of its
   strong beats get a note of that chord.
 - That the rhythm follows the bends, and that unpinned notes outside a stroke prefer to stay.
+- That a bend on a pinned note is explained when the pen is lifted, and adds no step to Undo.
 - Turning a pointer's place into a time and a height, and all that's drawn.
 - The accompaniment, and the bytes of a MIDI file. Generated files are read back, note by note.
 - The sound. Every note of the opening tune is checked as it's played, and measured in a recording

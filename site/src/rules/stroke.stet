@@ -99,6 +99,10 @@ pub fn Stroke.working_slot(self) -> Int {
   }
 }
 
+pub fn Stroke.pulls_on_pin(self, song: Song) -> Bool {
+  @tool == :bend and song.is_pinned_at(@from.slot())
+}
+
 // The song as it would be if the pen were lifted now, or none if its pins don't allow that.
 pub fn Stroke.applied_to(self, song: Song) -> Song? {
   claim if @tool != :pin and result is some(after) { keeps_pins(song, after) }
@@ -161,13 +165,15 @@ spec fn Stroke.draws(self, before: Line, slot: Slot, height: Height?) -> Bool {
 }
 
 // Bend moves the line beneath the held note as far as the pen moved, and the three slots on each
-// side the same way, but no farther. It neither draws nor erases.
+// side the same way, but no farther. It neither draws nor erases, and a pinned note doesn't give.
 spec fn Stroke.bends(self, tune: Tune, slot: Slot, height: Height?) -> Bool {
   (some(before), some(after)) = (tune.line[slot], height) else return height == tune.line[slot]
   pulled = (before + @to.height - @from.height).clamp(0, max_height)
   (tune.line[@from.slot()] is not none or after == before) and every note in tune.notes {
     if note.covers(@from.slot()) {
-      if note.covers(slot) {
+      if note.is_pinned {
+        after == before
+      } else if note.covers(slot) {
         after == pulled
       } else if note.start - 3 <= slot < note.end() + 3 {
         min(before, pulled) <= after <= max(before, pulled)
@@ -191,6 +197,7 @@ fn Stroke.bent(self, tune: Tune) -> Line {
   claim every slot in 0..slot_count { @bends(tune, slot, result[slot]) }
 
   note = tune.note_at(@from.slot()) else return tune.line
+  if note.is_pinned { return tune.line }
   var line = tune.line
   for slot, drawn in tune.line {
     height = drawn else continue

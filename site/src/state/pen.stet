@@ -40,10 +40,11 @@ pub fn move(pointer: Int, to: Point) {
 }
 
 pub fn lift(pointer: Int) {
-  if pointer != @holder or @under_way is none { return }
+  if pointer != @holder { return }
+  stroke = @under_way else return
   next = @outcome
   @under_way = none
-  studio.change(next)
+  if stroke.pulls_on_pin(notebook.current) { studio.refuse_bend() } else { studio.change(next) }
 }
 
 pub fn lose(pointer: Int) {

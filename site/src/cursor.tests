@@ -34,3 +34,74 @@ test "the pen moves to a row of a new range, and stops at its top" {
     expect pen_row(tab) == name
   }
 }
+
+// Rows are counted up from 0 to `top`, and a range of one note has its row halfway up the sky.
+fn is_on_row(tab: BrowserTab, row: Int, top: Int) -> Bool {
+  share = if top == 0 { 0.5 } else { F64(row) / F64(top) }
+
+  // A height is rounded to a thousandth of the sky, which is 0.29 in the picture.
+  (pen_y(tab) - (338.0 - 290.0 * share)).abs() < 0.3
+}
+
+// The range always begins at A3, which is key 12.
+fn set_top(tab: BrowserTab, top: Int) { tab.type("Highest note", "{12 + top}") }
+
+fn top_of(tab: BrowserTab) -> Int {
+  (tab.value("Highest note").to_int() else panic("a slider has a number")) - 12
+}
+
+// Measures the way to every row, from the top down so that the upper wins a tie.
+fn nearest_row(row: Int, top: Int, new_top: Int) -> Int {
+  (above, out_of) = if top == 0 { (1, 2) } else { (row, top) }
+  List.filled_by(new_top + 1, i => new_top - i).min_by(it => (it * out_of - above * new_top).abs())
+    else panic("a range has a note")
+}
+
+type Top = Int where 0 <= it <= 16
+type Step = up | down | new_range(Top) | undo
+
+fn follow(steps: [Step]) {
+  tab = open_tab("/")
+  var row = 6, top = 11
+  for step in steps {
+    match step {
+      :up => {
+        tab.press_in(sky, "up")
+        row = min(row + 1, top)
+      }
+      :down => {
+        tab.press_in(sky, "down")
+        row = max(row - 1, 0)
+      }
+      :new_range(next) => set_top(tab, next)
+      :undo => tab.press_in(sky, "ctrl+z")
+    }
+
+    row = nearest_row(row, top, top_of(tab))
+    top = top_of(tab)
+    expect is_on_row(tab, row, top)
+  }
+}
+
+test "the pen keeps to its row, whatever the arrows and the range do" (steps: [Step; 8]) {
+  set_time_limit(120s)
+  follow(steps)
+}
+
+test "the pen takes the upper row on a tie, and goes on from the row that it's on" {
+  // A sixth of the way up, which no height is exactly, is midway between two rows of four.
+  follow([:new_range(6), :down, :down, :new_range(3), :undo])
+}
+
+test "the pen starts on the middle row of a saved or linked tune's range" {
+  set_time_limit(120s)
+  (top, middle) = each((0, 0), (1, 1), (8, 4), (15, 8), (16, 8))
+  tab = open_tab("/")
+  set_top(tab, top)
+  tab.reload()
+  expect is_on_row(tab, middle, top)
+  tab.click("Share")
+  tab.click("Copy a link")
+  link = "/#" + ((tab.copied() else "").cut('#').1 else "")
+  expect is_on_row(open_tab(link, browser: "friend"), middle, top)
+}

@@ -32,7 +32,8 @@ pen leaves a breath. Draw over any stretch to replace it.
 - Choose a landscape for its chords and accompaniment, or press a hill's chord to change it.
 - Set the singer's range and largest leap below the picture.
 - The tune is saved in your browser. **Share** gives a link, a WAV file or a MIDI file.
-- **How it works** lists the keys. You can draw with the keyboard too.
+- **How it works** lists the keys. You can draw with the keyboard too. Its pen sits on a note's
+  row, and Up and Down move it one row, as far as the ends of the range.
 
 ## The rules, and how they're kept
 
@@ -64,6 +65,9 @@ tunes that keep them, and that there's no way round it. The rest are proved of t
 - A bend that begins on any part of a pinned note changes nothing.
 - No tool moves the line under a pin.
 - Pin pins or frees just the notes that it sweeps, and moves none.
+- The keyboard's pen starts on the range's middle row, or the upper of two. In a new range it takes
+  the row nearest its place in the sky, and the upper on a tie. Working out that place is only
+  tested.
 
 **Changes**
 
@@ -110,6 +114,7 @@ tunes that keep them, and that there's no way round it. The rest are proved of t
   strong beats get a note of that chord.
 - That the rhythm follows the bends, and that unpinned notes outside a stroke prefer to stay.
 - That a bend on a pinned note is explained when the pen is lifted, and adds no step to Undo.
+- That the keyboard's pen is drawn on its row, and follows the arrows and each change of range.
 - Turning a pointer's place into a time and a height, and all that's drawn.
 - The accompaniment, and the bytes of a MIDI file. Generated files are read back, note by note.
 - The sound. Every note of the opening tune is checked as it's played, and measured in a recording

@@ -1,4 +1,5 @@
 // Where the keyboard's pen sits.
+import random
 import test_tabs { BrowserTab, css, open_tab }
 import ./helpers { flight, press_all, sky, written }
 
@@ -57,8 +58,7 @@ fn nearest_row(row: Int, top: Int, new_top: Int) -> Int {
     else panic("a range has a note")
 }
 
-type Top = Int where 0 <= it <= 16
-type Step = up | down | new_range(Top) | undo
+type Step = up | down | new_range(top: Int) | undo
 
 fn follow(steps: [Step]) {
   tab = open_tab("/")
@@ -83,9 +83,21 @@ fn follow(steps: [Step]) {
   }
 }
 
-test "the pen keeps to its row, whatever the arrows and the range do" (steps: [Step; 8]) {
+test "the pen keeps to its row, whatever the arrows and the range do" {
   set_time_limit(120s)
+
+  // A page is slow to open, so there are a few long runs and not many short ones.
+  var dice = random.new(u64(each(0..4))), steps = List<Step>()
+  for _ in 0..80 {
+    choices: [Step; 4] = [:up, :down, :new_range(dice.below(17)), :undo]
+    steps.push(choices[dice.below(4)])
+  }
+
   follow(steps)
+}
+
+test "the pen stops at each end of the range" {
+  follow(List.filled(8, Step.up) + List.filled(13, Step.down) + [Step.up])
 }
 
 test "the pen takes the upper row on a tie, and goes on from the row that it's on" {

@@ -1,5 +1,6 @@
 // The keyboard's way to hold the pen: the arrows move it, and Enter puts it down or lifts it.
-import ../rules/line { max_height, slot_count }
+import ../rules/line { Slot, slot_count }
+import ../rules/row { Row }
 import ../rules/stroke { Point, middle_tick }
 import ./notebook
 import ./pen
@@ -7,7 +8,22 @@ import ./pen
 // No real pointer has this id.
 const keyboard = -2
 
-pub var place = Point { tick: middle_tick(0), height: max_height / 2 }
+var slot: Slot = 0
+
+// It's none until the task below first runs, since a link's tune isn't open before then.
+var last_row: Row? = none
+
+live limits = notebook.current.tune.limits
+live row = @last_row?.nearest_in(@limits) else Row.middle(@limits)
+
+pub live place = Point { tick: middle_tick(@slot), height: @row.height() }
+
+// Each new range takes the pen from the row that it had in the one before.
+task follow_range {
+  restart on @limits
+
+  @last_row = @row
+}
 
 // A pointer gives the sky the focus too, and then the cursor would only be in the way.
 pub var is_wanted = true
@@ -34,13 +50,8 @@ pub fn steer(event: KeyEvent) {
 }
 
 fn move(slots: Int, keys: Int) {
-  limits = notebook.current.tune.limits
-  key_height = max_height.ceil_div(max(limits.high - limits.low, 1))
-  @place = Point {
-    tick: middle_tick((@place.slot() + slots).clamp(0, slot_count - 1)),
-    height: (@place.height + keys * key_height).clamp(0, max_height),
-  }
-
+  @slot = (@slot + slots).clamp(0, slot_count - 1)
+  @last_row = @row.moved(keys)
   pen.move(keyboard, @place)
   Window.scroll_into_view("cursor")
 }

@@ -2,6 +2,8 @@
 // a note is at the same place in each.
 import ../rules/limits { Limits }
 import ../rules/line { max_height, slots_per_bar }
+import ../rules/pitch { Pitch }
+import ../rules/row { Row }
 import ../rules/stroke { Point, last_tick, ticks_per_slot }
 
 pub const scene_width = 1360.0
@@ -24,9 +26,8 @@ pub fn y_of_height(height: Int) -> F64 {
   lowest_y - (lowest_y - highest_y) * F64(height) / F64(max_height)
 }
 
-pub fn y_of_pitch(pitch: Int, limits: Limits) -> F64 {
-  if limits.low == limits.high { return y_of_height(max_height / 2) }
-  y_of_height(max_height * (pitch - limits.low) / (limits.high - limits.low))
+pub fn y_of_pitch(pitch: Pitch, limits: Limits) -> F64 {
+  y_of_height(Row { limits, pitch }.height())
 }
 
 // A pointer that's dragged out of the sky stays at its edge.

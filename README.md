@@ -8,20 +8,6 @@ a staff. It's written in Stet, whose pages are experimental, and has been tried 
     stet test           # needs Chromium
     stet prove
 
-## Questions for the owner
-
-- **Should a rising drag across a pin be allowed to step down?** A pin holds the old line beneath
-  it, so a low, rising drag over a high pin shows a spike, and the tune comes down from it. Lifting
-  the pen on a pin leaves no breath, either. The drag could instead keep every later note at the
-  pin's pitch or above, or be refused.
-- **Should the leap back to the start be limited after a whole bar's rest?** It isn't if the first
-  or last bar is empty, though a leap across any other rest is. Limiting it would flatten a climb
-  that's only partly drawn.
-- **Are the calm rhythm's leaps too many?** Only two fifths of its moves are steps. More steps would
-  take more notes, or a tune that's farther from the line.
-- **Must a save outlast a crash of the browser?** A killed browser can lose the last minute. Stet's
-  `:unsent` storage wouldn't, but the tunes that are already saved would have to be moved to it.
-
 ## How to use it
 
 Press **Play**, and drag across the sky. Steep slopes and bends make quick notes, and lifting the
@@ -127,18 +113,23 @@ tunes that keep them, and that there's no way round it. The rest are proved of t
 - **A tune** is eight bars of 4/4, on a piano's white keys.
 - **The leap back to the start** is limited too, once the first and last bars both have notes. So a
   line that climbs all the way across is flattened at its ends. The page says so, and a switch lets
-  that one leap off.
-- **A pin also holds the line beneath it.** Lifting the pen over a pinned note leaves no breath.
+  that one leap off. While the first or last bar is empty, that leap is free.
+- **A pin also holds the line beneath it.** The line that's shown is the one that the tune follows,
+  so a rising drag across a high pin may come down from it. Lifting the pen on a pin leaves no
+  breath. To bend a pinned note, unpin it first.
+- **The calm rhythm** has fewer notes to cover the same climb, so it leaps more. That two fifths of
+  its moves are steps is enough.
 - **When pins and the other rules disagree, the change is refused** and explained. That happens if
   you erase everything between two distant pins, or choose a range that leaves one out. First the
   page tries quicker notes, in just the bars that need them.
 - **A new chord on one hill** moves that bar's notes only as far as the rules and the notes on each
-  side allow, so a level stretch that runs into the next bar stays. A landscape, a rhythm, new limits
-  and New take refit the whole tune.
+  side allow, so a level stretch that runs into the next bar stays. It's one step of Undo. A
+  landscape, a rhythm, new limits and New take refit the whole tune.
 - **New take** tries 30 variations. If they all sound the same, it says that none turned up.
 - **Unpinned notes outside a stroke** prefer to stay, but may move to suit it.
 - **A link** never replaces your saved tune unless you choose to keep it. Until then, your changes
   to it are in the page's address, so a reload keeps them and Back returns to them.
+- **A crash of the browser** may lose the last minute's changes.
 - **A saved tune that can't be read** is reported, and the opening tune is shown. At the first
   change it's set aside in the browser's storage, as `piece.unread`.
 - **Undo** goes back 200 changes, until the page is reloaded or another tab changes the tune. A

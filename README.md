@@ -15,6 +15,8 @@ pen leaves a breath. Draw over any stretch to replace it.
 
 - **Bend** pulls part of the line up or down, **Pin** keeps the notes that you like, and **Erase**
   leaves a rest. **New take** sings the same line another way.
+- **Note** does just what it's told, whatever the chord prefers. Press above or below a note to
+  choose it. Then drag it up or down, **Split** it in two, or **Join** it to the next.
 - Choose a landscape for its chords and accompaniment, or press a hill's chord to change it.
 - Set the singer's range and largest leap below the picture.
 - The tune is saved in your browser. **Share** gives a link, a WAV file or a MIDI file.
@@ -49,7 +51,7 @@ tunes that keep them, and that there's no way round it. The rest are proved of t
   moved, up to the sky's edge. The line beside it moves no farther, and only within three eighth
   notes.
 - A bend that begins on any part of a pinned note changes nothing.
-- No tool moves the line under a pin.
+- Draw, Bend, Pin and Erase never move the line under a pin.
 - Pin pins or frees just the notes that it sweeps, and moves none.
 - The keyboard's pen starts on the range's middle row, or the upper of two. In a new range it takes
   the row nearest its place in the sky, and the upper on a tie. Working out that place is only
@@ -107,6 +109,15 @@ tunes that keep them, and that there's no way round it. The rest are proved of t
   for its pitch, place and length. Nobody has yet judged the sound by ear.
 - That old links still open with their notes, and that a link doesn't replace your own tune.
 - That a reload, a link, another tab or a held key doesn't lose your work, as described below.
+
+## Touching up a note
+
+- A move, a split or a join gives just the notes that were asked for, pins them, and changes no
+  other. It's one step of Undo. Choosing a note, or ending a move on its old row, changes nothing.
+- It's refused only if it would split an eighth, join across a breath or a bar line, make a note of
+  five or seven eighths, or leap over the limit. Then nothing changes, and the page says why.
+- The line becomes level on the touched note's row. Where the tune would then step against it, it
+  gives way, even beneath a pin, but only as far along that phrase as it has to. Breaths stay.
 
 ## Where the brief was silent
 

@@ -1,6 +1,6 @@
 // Steps and readings that the page tests share. Places in the sky are worked out here by hand,
 // and not by the page's own layout code.
-import test_tabs { BrowserTab, css }
+import test_tabs { BrowserTab, css, open_tab }
 
 pub const sky = css("#sky")
 
@@ -65,6 +65,28 @@ pub fn written(tab: BrowserTab, number: Int) -> Text {
 }
 
 pub fn bars(tab: BrowserTab) -> List<Text> { List.filled_by(8, i => written(tab, i + 1)) }
+
+// The line's y in the middle of each slot where it's drawn.
+pub fn flight_ys(tab: BrowserTab) -> Map<Int, F64> {
+  var ys = Map<Int, F64>()
+  for piece in flight(tab).replace("h0", "").replace("M", "C").split('C') {
+    (x, some(y)) = (piece.cut_last(' ').1 else piece).cut(',') else continue
+    slot = ((x.to_float() else panic("not a number")) - 70.0) / 20.0
+    ys[slot.round().to_int_clamped(0, 63)] = y.to_float() else panic("not a number")
+  }
+
+  ys
+}
+
+// Opens the page with the Note tool in hand.
+pub fn with_note_tool() -> BrowserTab {
+  tab = open_tab("/")
+  tab.click("Note")
+  tab
+}
+
+// The letter of the note that's marked as chosen.
+pub fn chosen(tab: BrowserTab) -> Text { tab.texts(css(".bead.chosen")).join("") }
 
 // The line, as an SVG path.
 pub fn flight(tab: BrowserTab) -> Text {

@@ -17,22 +17,26 @@ pub fn middle_tick(slot: Slot) -> Tick { slot * ticks_per_slot + ticks_per_slot 
 
 expect middle_tick(0) == 50 and middle_tick(63) == 6350
 
-pub table Tool | label: Str {
-  draw         | "Draw"
-  bend         | "Bend"
-  pin          | "Pin"
-  erase        | "Erase"
+pub type LineTool = draw | bend | pin | erase
+
+// Note makes no stroke. It takes hold of one note, as a Grip.
+pub table Tool | label: Str | line_tool: LineTool? {
+  draw | "Draw" | :draw
+  bend | "Bend" | :bend
+  pin | "Pin" | :pin
+  erase | "Erase" | :erase
+  note | "Note" | none
 }
 
 pub type Stroke {
-  tool: Tool,
+  tool: LineTool,
   pub readonly from: Point,
   pub readonly to: Point,
   // The pen's height when it last passed the middle of each slot.
   trail: [Height; slot_count],
 }
 
-pub fn Stroke.new(tool: Tool, from: Point) -> Stroke {
+pub fn Stroke.new(tool: LineTool, from: Point) -> Stroke {
   claim result.tool == tool and result.from == from and result.to == from
   claim every height in result.trail { height == from.height }
 

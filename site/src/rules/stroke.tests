@@ -31,7 +31,7 @@ test "the next stroke keeps a breath, unless it starts on the line" {
   expect opening(drawn([(2, 700), (6, 700)], over: first)) == "100 100 700 700 700 700 -"
 }
 
-data Gesture { tool: Tool, from: Point, through: Point, to: Point }
+data Gesture { tool: LineTool, from: Point, through: Point, to: Point }
 
 test "whatever is done, only the Pin tool changes a pin, and a refused stroke has no tune" (
   gestures: [Gesture; 5],

@@ -14,6 +14,7 @@ pub live all: List<Command<Order>> = [
   Command { id: :pick_up(:bend), label: "Bend", keys: "b" },
   Command { id: :pick_up(:pin), label: "Pin", keys: "p" },
   Command { id: :pick_up(:erase), label: "Erase", keys: "e" },
+  Command { id: :pick_up(:note), label: "Note", keys: "t" },
   Command { id: :vary, label: "New take", keys: "n" },
   Command { id: :surprise, label: "Surprise me", keys: "s" },
   Command { id: :undo, label: "Undo", keys: "mod+z" },
@@ -34,7 +35,7 @@ pub fn hear(event: KeyEvent) {
     :pick_up(tool) => pen.choose(tool)
     :vary => studio.vary()
     :surprise => studio.surprise()
-    :undo => if pen.under_way is none { notebook.step_back() } else { pen.cancel() }
+    :undo => if pen.is_down { pen.cancel() } else { notebook.step_back() }
     :redo => notebook.step_forward()
   }
 }

@@ -1,9 +1,9 @@
 // The keyboard's way to hold the pen: the arrows move it, and Enter puts it down or lifts it.
 import ../rules/line { Slot, slot_count }
 import ../rules/row { Row }
-import ../rules/stroke { Point, middle_tick }
+import ../rules/stroke { middle_tick }
 import ./notebook
-import ./pen
+import ./pen { Place }
 
 // No real pointer has this id.
 const keyboard = -2
@@ -16,7 +16,7 @@ var last_row: Row? = none
 live limits = notebook.current.tune.limits
 live row = @last_row?.nearest_in(@limits) else Row.middle(@limits)
 
-pub live place = Point { tick: middle_tick(@slot), height: @row.height() }
+pub live place = Place { tick: middle_tick(@slot), altitude: @row.height() }
 
 // Each new range takes the pen from the row that it had in the one before.
 task follow_range {
@@ -57,7 +57,7 @@ fn move(slots: Int, keys: Int) {
 }
 
 fn press_or_lift() {
-  if pen.under_way is none { pen.press(keyboard, @place) } else { pen.lift(keyboard) }
+  if pen.is_down { pen.lift(keyboard) } else { pen.press(keyboard, @place) }
 }
 
 pub fn leave() {

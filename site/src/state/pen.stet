@@ -1,24 +1,53 @@
-// The stroke that's under way. It changes nothing until the pen is lifted.
-import ../rules/stroke { Point, Stroke, Tool }
+// The stroke or the move that's under way. It changes nothing until the pen is lifted.
+import ../rules/grip { Altitude, Grip }
+import ../rules/line { Slot, max_height }
+import ../rules/stroke { Point, Stroke, Tick, Tool, ticks_per_slot }
 import ./notebook
 import ./studio
 
+pub data Place { tick: Tick, altitude: Altitude }
+
+pub fn Place.slot(self) -> Slot { @tick / ticks_per_slot }
+
+// A stroke that's dragged out of the sky stays at its edge.
+fn Place.in_sky(self) -> Point { Point { tick: @tick, height: @altitude.clamp(0, max_height) } }
+
+type Work = drawing(Stroke) | holding(Grip)
+
 pub var tool = Tool.draw
-pub var under_way: Stroke? = none
+var work: Work? = none
 
 // Which pointer holds the pen, so that a second finger or a palm can't snatch it.
 var holder = 0
 
+// Where the chosen note begins, so that it's still chosen after a touch-up or an Undo.
+var chosen_start: Slot? = none
+
+pub live is_down = @work is not none
+pub live under_way = if @work is some(:drawing(it)) { some(it) } else { none }
+live grip = if @work is some(:holding(it)) { some(it) } else { none }
+
+// The row that the held note has reached, even if it can't be left there.
+pub live held_pitch = @grip?.pitch(notebook.current.tune.limits)
+
+live moved = if @grip is some(it) { it.applied_to(notebook.current) } else { none }
+
 live outcome = if @under_way is some(it) {
   it.applied_to(notebook.current)
 } else {
-  some(notebook.current)
+  match @moved {
+    some(:done(song)) => some(song)
+    some(:refused(_)) => none
+    none => some(notebook.current)
+  }
 }
 
-// The song with the stroke so far, which is what's shown and played.
+// The song with the stroke or the move so far, which is what's shown and played.
 pub live preview = @outcome else notebook.current
 
 pub live is_blocked = @outcome is none
+
+pub live chosen = @preview.tune.notes.first_where(note => note.start == @chosen_start)
 
 // The start and the pitch of the note at the pen's tip.
 pub live touched = if @under_way is some(it) {
@@ -27,23 +56,37 @@ pub live touched = if @under_way is some(it) {
   none
 }
 
-pub fn choose(next: Tool) { @tool = next }
-
-pub fn press(pointer: Int, at: Point) {
-  if @under_way is not none and pointer != @holder { return }
-  @under_way = Stroke(@tool, at)
-  @holder = pointer
+pub fn choose(next: Tool) {
+  @tool = next
+  if next == :note { return }
+  @chosen_start = none
+  let_go()
 }
 
-pub fn move(pointer: Int, to: Point) {
-  if pointer == @holder and edit @under_way is some(it) { it.move_to(to) }
+pub fn press(pointer: Int, at: Place) {
+  if @is_down and pointer != @holder { return }
+  @holder = pointer
+  if @tool.line_tool is some(line_tool) {
+    @work = :drawing(Stroke(line_tool, at.in_sky()))
+  } else {
+    found = notebook.current.tune.note_at(at.slot())
+    @chosen_start = found?.start
+    @work = found.map(note => Work.holding(Grip { note, from: at.altitude, to: at.altitude }))
+  }
+}
+
+pub fn move(pointer: Int, to: Place) {
+  if pointer != @holder { return }
+  if edit @work is some(:drawing(it)) { it.move_to(to.in_sky()) }
+  if edit @work is some(:holding(it)) { it.to = to.altitude }
 }
 
 pub fn lift(pointer: Int) {
   if pointer != @holder { return }
-  stroke = @under_way else return
-  next = @outcome
-  @under_way = none
+  (drawn, next, touched_up) = (@under_way, @outcome, @moved)
+  @work = none
+  if touched_up is some(it) { return studio.settle(it) }
+  stroke = drawn else return
   if stroke.pulls_on_pin(notebook.current) { studio.refuse_bend() } else { studio.change(next) }
 }
 
@@ -51,7 +94,18 @@ pub fn lose(pointer: Int) {
   if pointer == @holder { cancel() }
 }
 
-pub fn cancel() { @under_way = none }
+pub fn cancel() { @work = none }
+
+fn let_go() {
+  if @grip is not none { cancel() }
+}
+
+// A shortcut or another tab may change the tune, and then the move was meant for another one.
+task let_go_on_change {
+  restart on notebook.current
+
+  let_go()
+}
 
 // A button that's let go in another window is never reported.
 task cancel_on_leaving {

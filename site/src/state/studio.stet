@@ -9,6 +9,7 @@ import ../rules/pitch { pitch_name }
 import ../rules/rhythm { Pace }
 import ../rules/song { Song }
 import ../rules/style { Landscape, Style }
+import ../rules/touch_up { Outcome, Refusal }
 import ./notebook
 
 pub fn change(outcome: Song?) {
@@ -23,6 +24,25 @@ pub fn refuse_bend() { refuse("That note is pinned. Unpin it first.") }
 fn too_far_apart(leap: Leap) -> Text {
   "That leaves no way from pin to pin that follows the line and leaps {leap.label} at most. "
     + "Unpin a note, or allow bigger leaps."
+}
+
+pub fn settle(outcome: Outcome) {
+  match outcome {
+    :done(next) => notebook.set_song(next)
+    :refused(reason) => refuse(explain(reason, notebook.current.tune.limits.leap))
+  }
+}
+
+fn explain(reason: Refusal, leap: Leap) -> Text {
+  match reason {
+    :too_short => "An eighth note is too short to split."
+    :last_note => "That's the last note, so there's none to join it to."
+    :breath => "Notes can't be joined across a breath."
+    :bar_line => "Notes can't be joined across a bar line."
+    :odd_length(eighths) => "Those two add up to {eighths} eighths, and no one note is that long."
+    :leap => "That would make a leap over the limit, which is {leap.label}."
+    :leap_back => "That would put the leap back to the start over the limit, which is {leap.label}."
+  }
 }
 
 pub fn clear() { change(notebook.current.redrawn(empty_line)) }

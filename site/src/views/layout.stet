@@ -1,10 +1,12 @@
 // Where time and pitch are in the picture. The scenery, the sky and the staff share one width, so
 // a note is at the same place in each.
+import ../rules/grip { highest_altitude, lowest_altitude }
 import ../rules/limits { Limits }
 import ../rules/line { max_height, slots_per_bar }
 import ../rules/pitch { Pitch }
 import ../rules/row { Row }
-import ../rules/stroke { Point, last_tick, ticks_per_slot }
+import ../rules/stroke { last_tick, ticks_per_slot }
+import ../state/pen { Place }
 
 pub const scene_width = 1360.0
 pub const scene_height = 470.0
@@ -30,14 +32,14 @@ pub fn y_of_pitch(pitch: Pitch, limits: Limits) -> F64 {
   y_of_height(Row { limits, pitch }.height())
 }
 
-// A pointer that's dragged out of the sky stays at its edge.
-pub fn point_under(event: PointerEvent) -> Point {
+// A pointer that's dragged past either end of the tune stays there.
+pub fn point_under(event: PointerEvent) -> Place {
   scale = scene_width / event.width
   slots = (event.x * scale - left_margin) / slot_width
   share = (lowest_y - event.y * scale) / (lowest_y - highest_y)
-  Point {
+  Place {
     tick: (slots * F64(ticks_per_slot)).round().to_int_clamped(0, last_tick),
-    height: (share * F64(max_height)).round().to_int_clamped(0, max_height),
+    altitude: (share * F64(max_height)).round().to_int_clamped(lowest_altitude, highest_altitude),
   }
 }
 

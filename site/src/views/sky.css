@@ -26,17 +26,19 @@ text { text-anchor: middle; dominant-baseline: central; font-size: 12px; font-we
 .bead.pinned { --bead: #ffd45e; }
 .needle { stroke: var(--sky-ink); stroke-width: 1.5; }
 .knob { fill: #e5402a; stroke: white; }
+.halo { fill: none; stroke: var(--sky-ink); stroke-width: 3; }
 .held { shape-rendering: crispEdges; }
 
 .sweep { fill: white; opacity: 0.16; }
 .sweep.blocked { fill: #ff3b24; opacity: 0.22; }
 .flight.blocked { stroke: #e5402a; stroke-dasharray: 2 8; }
+.refused { fill: #e5402a; stroke: white; stroke-width: 2; stroke-linecap: round; }
 
 .invitation { fill: var(--sky-ink); }
 .invitation text { text-anchor: start; font: italic 26px var(--font-heading); }
 .invitation path { fill: none; stroke: var(--sky-ink); stroke-width: 3; stroke-dasharray: 8 10; opacity: 0.3; }
 
-#sky.tool-bend { cursor: ns-resize; }
+#sky.tool-bend, #sky.tool-note { cursor: ns-resize; }
 #sky.tool-pin { cursor: pointer; }
 #sky.tool-erase { cursor: cell; }
 

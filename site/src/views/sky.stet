@@ -48,6 +48,9 @@ pub view Sky(song: Song) {
     for pin in song.pins() {
       <Band class="held" fill="url(#sunbeam)" from={pin.start} to={pin.end()}/>
     }
+    if pen.chosen is some(note) {
+      <Band class="sweep" class.blocked={pen.is_blocked} from={note.start} to={note.end()}/>
+    }
     if pen.under_way is some(stroke) {
       <Band
         class="sweep"
@@ -64,15 +67,18 @@ pub view Sky(song: Song) {
     <path class="flight" d={@course.path()}/>
     <Glider course={@course}/>
     for note in song.tune.notes { <Bead note={note} limits={song.tune.limits}/> }
+    if pen.is_blocked and (pen.chosen, pen.held_pitch) is (some(note), some(pitch)) {
+      <RefusedNote note={Note { ..note, pitch }} limits={song.tune.limits}/>
+    }
     <circle
       id="cursor"
       cx={middle_of(cursor.place.slot())}
-      cy={y_of_height(cursor.place.height)}
+      cy={y_of_height(cursor.place.altitude)}
       r="14"
     />
   </svg>
   <p id="whereabouts" class="sr-only" role="status">
-    {whereabouts(song, cursor.place.slot(), pen.under_way is not none)}
+    {whereabouts(song, cursor.place.slot(), pen.is_down)}
   </p>
 }
 
@@ -120,12 +126,14 @@ view Guides(limits: Limits, chords: Chords) {
 // A note's head is where it begins, and its tail shows how long it's held.
 view Bead(note: Note, limits: Limits) {
   live is_sounding = player.sounding_slot is some(slot) and note.covers(slot)
+  live is_chosen = pen.chosen?.start == note.start
 
   <g
     class="bead"
     class.pinned={note.is_pinned}
     class.sounding={@is_sounding}
-    transform="translate({middle_of(note.start)} {y_of_pitch(note.pitch, limits).to_fixed(0)})"
+    class.chosen={@is_chosen}
+    transform={placed(note, limits)}
   >
     <rect
       class="tail"
@@ -139,7 +147,20 @@ view Bead(note: Note, limits: Limits) {
       <circle class="knob" cx="-7" cy="-19" r="4.5"/>
     }
     if @is_sounding { <circle class="ripple" r="10"/> }
+    if @is_chosen { <circle class="halo" r="14"/> }
     <circle class="head" r="10"/>
     <text>{letter(note.pitch)}</text>
   </g>
+}
+
+// Where a move that would be refused has reached. It's struck out, as well as red.
+view RefusedNote(note: Note, limits: Limits) {
+  <g class="refused" transform={placed(note, limits)}>
+    <circle r="11"/>
+    <path d="M-5-5L5 5M5-5L-5 5"/>
+  </g>
+}
+
+fn placed(note: Note, limits: Limits) -> Text {
+  "translate({middle_of(note.start)} {y_of_pitch(note.pitch, limits).to_fixed(0)})"
 }

@@ -21,7 +21,7 @@ pub view Stage(song: Song) {
   task follow_glider {
     restart on @glider_page
 
-    if @is_following and pen.under_way is none and @glider_page is some(page) { turn_to(page) }
+    if @is_following and not pen.is_down and @glider_page is some(page) { turn_to(page) }
   }
 
   task resume_following {

@@ -75,11 +75,13 @@ table icon_of(tool: Tool) -> icons.Drawing {
   :bend  => icons.move_vertical
   :pin   => icons.pin
   :erase => icons.eraser
+  :note  => icons.music_2
 }
 
 table hint(tool: Tool) -> Str {
   :draw  => "Drag across the sky to draw. Lift the pen for a breath."
-  :bend  => "Pull a note up or down, and the line bends with it."
+  :bend  => "Pull the line up or down, and the notes nearby are refitted to it."
   :pin   => "Tap or sweep notes to keep them. Do it again to free them."
   :erase => "Tap or sweep the line to leave a rest."
+  :note  => "Tap a note, or drag it to an exact row. Unlike Bend, this moves no other."
 }

@@ -17,7 +17,7 @@ spec fn is_uphill(from: Point, to: Point, is_rightward: Bool) -> Bool {
 }
 
 // The calls that the page makes as a pointer is pressed and moved.
-pub fn dragged(tool: Tool, drag: Drag) -> Stroke {
+pub fn dragged(tool: LineTool, drag: Drag) -> Stroke {
   claim result.tool == tool and result.from == drag[0] and result.to == drag[drag.size - 1]
   claim every is_rightward: Bool {
     if climbs(drag, is_rightward) { has_climbed(result, is_rightward) }

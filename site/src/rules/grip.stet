@@ -1,0 +1,38 @@
+// A note that the pen has taken hold of, to move it up or down.
+import ./limits { Limits }
+import ./line { max_height }
+import ./note { Note }
+import ./pitch { Pitch }
+import ./song { Song }
+import ./touch_up { Outcome, touch_up }
+
+// A height that may be outside the sky, since a note can be pulled down from a press on the lowest
+// row. At either end of this, any note has long since stopped.
+pub const lowest_altitude = -2 * max_height
+pub const highest_altitude = 3 * max_height
+pub type Altitude = Int where lowest_altitude <= it <= highest_altitude
+
+pub data Grip { note: Note, from: Altitude, to: Altitude }
+
+// The note moves by as many rows as the pen has, to the nearest, and stops at the range's ends.
+pub fn Grip.pitch(self, limits: Limits) -> Pitch {
+  rows = (2 * (@to - @from) * (limits.high - limits.low) + max_height).floor_div(2 * max_height)
+  (@note.pitch + rows).clamp(limits.low, limits.high)
+}
+
+// What lifting the pen now would do, or none if the song no longer has the note.
+pub fn Grip.applied_to(self, song: Song) -> Outcome? {
+  index = try song.tune.notes.find(@note)
+  touch_up(song, index, :move(@pitch(song.tune.limits)))
+}
+
+test "a held note goes to the nearest row, and no farther than the range" {
+  // These eleven rows are 100 apart.
+  limits = Limits { low: 10, high: 20, leap: :fifth }
+  note = Note { start: 0, length: :quarter, pitch: 15 }
+  reached = [-2000, -151, -51, -49, 0, 49, 51, 149, 3000].map(to => {
+    Grip { note, from: 0, to }.pitch(limits)
+  })
+
+  expect reached == [10, 13, 14, 15, 15, 15, 16, 16, 20]
+}

@@ -6,7 +6,7 @@ import ./pen
 import ./player
 import ./studio
 
-pub type Order = play | pick_up(Tool) | vary | surprise | undo | redo
+pub type Order = play | pick_up(Tool) | split | join | vary | surprise | undo | redo
 
 pub live all: List<Command<Order>> = [
   Command { id: :play, label: "Play or stop", keys: "space" },
@@ -15,6 +15,8 @@ pub live all: List<Command<Order>> = [
   Command { id: :pick_up(:pin), label: "Pin", keys: "p" },
   Command { id: :pick_up(:erase), label: "Erase", keys: "e" },
   Command { id: :pick_up(:note), label: "Note", keys: "t" },
+  Command { id: :split, label: "Split the chosen note", keys: "x" },
+  Command { id: :join, label: "Join it to the next", keys: "j" },
   Command { id: :vary, label: "New take", keys: "n" },
   Command { id: :surprise, label: "Surprise me", keys: "s" },
   Command { id: :undo, label: "Undo", keys: "mod+z" },
@@ -33,6 +35,8 @@ pub fn hear(event: KeyEvent) {
   match order {
     :play => player.toggle()
     :pick_up(tool) => pen.choose(tool)
+    :split => pen.touch_up_chosen(:split)
+    :join => pen.touch_up_chosen(:join)
     :vary => studio.vary()
     :surprise => studio.surprise()
     :undo => if pen.is_down { pen.cancel() } else { notebook.step_back() }

@@ -2,6 +2,7 @@
 import ../rules/grip { Altitude, Grip }
 import ../rules/line { Slot, max_height }
 import ../rules/stroke { Point, Stroke, Tick, Tool, ticks_per_slot }
+import ../rules/touch_up { TouchUp, touch_up }
 import ./notebook
 import ./studio
 
@@ -88,6 +89,14 @@ pub fn lift(pointer: Int) {
   if touched_up is some(it) { return studio.settle(it) }
   stroke = drawn else return
   if stroke.pulls_on_pin(notebook.current) { studio.refuse_bend() } else { studio.change(next) }
+}
+
+// A move that's under way hasn't been set, so it's dropped first.
+pub fn touch_up_chosen(touch: TouchUp) {
+  let_go()
+  index = notebook.current.tune.notes.find_where(note => note.start == @chosen_start)
+    else return studio.refuse_unchosen()
+  studio.settle(touch_up(notebook.current, index, touch))
 }
 
 pub fn lose(pointer: Int) {

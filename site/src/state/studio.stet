@@ -21,6 +21,8 @@ fn refuse(reason: Str) { toasts.show(reason, duration: 8s) }
 
 pub fn refuse_bend() { refuse("That note is pinned. Unpin it first.") }
 
+pub fn refuse_unchosen() { refuse("Choose a note first, with the Note tool.") }
+
 fn too_far_apart(leap: Leap) -> Text {
   "That leaves no way from pin to pin that follows the line and leaps {leap.label} at most. "
     + "Unpin a note, or allow bigger leaps."

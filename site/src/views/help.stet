@@ -36,6 +36,11 @@ view Guide() {
       "one pin to the next, it turns red and isn't kept."
     </p>
     <p>
+      <b>"Finish it by hand. "</b>
+      "Bend pulls the line, and leaves the notes to the chords. Note moves, splits or joins just "
+      "the note that you choose, and pins it. The line then follows the note."
+    </p>
+    <p>
       <b>"Take it to a piano. "</b>
       "Every tune here can be played on the white keys."
     </p>

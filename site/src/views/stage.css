@@ -9,7 +9,7 @@
 
 .frame { container-type: inline-size; }
 .pager { display: none; gap: 6px; margin-top: 10px; }
-.pager button { flex: 1; }
+.pager button { flex: 1; padding-inline: 0; }
 
 @container (width < 900px) {
   .panorama { min-width: 1040px; }

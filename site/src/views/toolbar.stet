@@ -20,14 +20,17 @@ pub view Toolbar() {
         </button>
       }
     </div>
-    <p class="hint">
-      if pen.tool == :draw and notebook.current.tune.is_held_by_repeat() {
-        "Your line ends far from its start, so the notes lean in to loop within "
-        "{notebook.current.tune.limits.leap.label}."
-      } else {
-        {hint(pen.tool)}
-      }
-    </p>
+    <div class="tool-options">
+      if pen.tool == :note { <TouchUps/> }
+      <p class="hint">
+        if pen.tool == :draw and notebook.current.tune.is_held_by_repeat() {
+          "Your line ends far from its start, so the notes lean in to loop within "
+          "{notebook.current.tune.limits.leap.label}."
+        } else {
+          {hint(pen.tool)}
+        }
+      </p>
+    </div>
     <div class="actions">
       if @pin_count > 0 {
         <button class="ghost" on.click={studio.unpin_all()}>
@@ -68,6 +71,25 @@ pub view Toolbar() {
       </button>
     </div>
   </div>
+}
+
+view TouchUps() {
+  <button
+    class="touch-up"
+    data-tip="Cut the chosen note in two"
+    disabled={pen.chosen is none}
+    on.click={pen.touch_up_chosen(:split)}
+  >
+    <Icon name={icons.scissors}/>"Split"
+  </button>
+  <button
+    class="touch-up"
+    data-tip="Join the chosen note to the next"
+    disabled={pen.chosen is none}
+    on.click={pen.touch_up_chosen(:join)}
+  >
+    <Icon name={icons.link_2}/>"Join"
+  </button>
 }
 
 table icon_of(tool: Tool) -> icons.Drawing {

@@ -1,5 +1,5 @@
 import test_tabs { css, open_tab }
-import ./helpers { melody, opening_melody, pinned, press_all, sky, written }
+import ./helpers { melody, opening_melody, pinned, press_all, sky, with_note_tool, written }
 
 with test_tabs
 
@@ -12,6 +12,82 @@ test "a phrase can be drawn and pinned with keys alone" {
   press_all(tab, "p left enter enter")
   expect pinned(tab) == "E"
   expect tab.texts(css("#whereabouts")) == ["Pen up. Bar 1, beat 4: pinned half E4"]
+}
+
+test "a note can be moved with keys alone, as far as the foot of the range" {
+  tab = with_note_tool()
+  tab.focus(sky)
+  press_all(tab, "enter up enter")
+  expect written(tab, 1).starts_with("quarter D4, eighth E4") and pinned(tab) == "D"
+  press_all(tab, "enter down down down down down enter")
+  expect written(tab, 1).starts_with("quarter A3, eighth E4")
+  press_all(tab, "enter up escape")
+  expect written(tab, 1).starts_with("quarter A3, eighth E4")
+  press_all(tab, "ctrl+z ctrl+z")
+  expect melody(tab) == opening_melody and pinned(tab) == "" and tab.is_disabled("Undo")
+}
+
+test "each arrow moves a held note one row, wherever the pen was and however far it's pushed" {
+  tab = with_note_tool()
+  tab.focus(sky)
+  press_all(tab, each("up ", "down ").repeat(7) + "enter")
+  for (name, row) in [
+    ("up", "D"), ("down", "C"), ("down", "B"), ("down", "A"), ("down", "A"), ("right", "A"),
+    ("right", "A"), ("up", "B"),
+  ] {
+    tab.press(name)
+    expect melody(tab) == row + opening_melody[1..]
+  }
+}
+
+test "leaving the sky or pressing Undo drops a move, and undoes nothing else" {
+  tab = with_note_tool()
+  tab.focus(sky)
+  press_all(tab, "enter up enter enter up")
+  expect pinned(tab) == "E"
+  tab.press(each("tab", "ctrl+z"))
+  expect pinned(tab) == "D"
+}
+
+test "a screen reader hears the chosen note as it changes" {
+  tab = open_tab("/")
+  tab.focus(sky)
+  for (keys, heard) in [
+    ("t right enter", "Chosen. Bar 1, beat 1: quarter C4"),
+    ("up", "Chosen. Bar 1, beat 1: pinned quarter D4"),
+    ("up up up up", "A move to quarter A4 would leap more than a fifth."),
+    ("down enter", "Chosen. Bar 1, beat 1: pinned quarter G4"),
+    ("j", "Chosen. Bar 1, beat 1: pinned dotted quarter G4"),
+    ("x", "Chosen. Bar 1, beat 1: pinned quarter G4"),
+    ("x", "Chosen. Bar 1, beat 1: pinned eighth G4"),
+  ] {
+    press_all(tab, keys)
+    expect tab.texts(css("#choice[role=status]")) == [heard]
+  }
+}
+
+test "a held key splits or joins just once" {
+  tab = with_note_tool()
+  tab.focus(sky)
+  (slot, target, name) =
+    each((36, sky, "x"), (36, "Split", "enter"), (0, sky, "j"), (0, "Join", "enter"))
+  press_all(tab, "right ".repeat(slot) + "enter enter")
+  tab.focus(target)
+  tab.key_down(name)
+  for _ in 0..3 { tab.key_repeat(name) }
+  tab.key_up(name)
+  tab.click("Undo")
+  expect melody(tab) == opening_melody and tab.is_disabled("Undo")
+}
+
+test "the hints tell Note from Bend, and the help lists its keys" {
+  tab = with_note_tool()
+  expect tab.has_text(css(".hint"), "Unlike Bend, this moves no other.")
+  tab.click("Bend")
+  expect tab.has_text(css(".hint"), "the notes nearby are refitted")
+  tab.click("How it works")
+  listed = tab.texts(css("dialog dl")).join("").replace(" ", "")
+  for row in ["NoteT", "SplitthechosennoteX", "JoinittothenextJ"] { expect listed.contains(row) }
 }
 
 test "leaving the sky or pressing Undo drops a stroke, and undoes nothing else" {

@@ -57,7 +57,15 @@ fn move(slots: Int, keys: Int) {
 }
 
 fn press_or_lift() {
-  if pen.is_down { pen.lift(keyboard) } else { pen.press(keyboard, @place) }
+  if pen.is_down { return pen.lift(keyboard) }
+
+  // The pen goes to the row of a note that it takes hold of, so that both stop at the same time.
+  if pen.tool == :note and notebook.current.tune.note_at(@slot) is some(note) {
+    @last_row = Row { limits: @limits, pitch: note.pitch }
+    Window.scroll_into_view("cursor")
+  }
+
+  pen.press(keyboard, @place)
 }
 
 pub fn leave() {

@@ -1,6 +1,7 @@
 // The stroke or the move that's under way. It changes nothing until the pen is lifted.
 import ../rules/grip { Altitude, Grip }
 import ../rules/line { Slot, max_height }
+import ../rules/note { Note }
 import ../rules/stroke { Point, Stroke, Tick, Tool, ticks_per_slot }
 import ../rules/touch_up { TouchUp, touch_up }
 import ./notebook
@@ -28,8 +29,8 @@ pub live is_down = @work is not none
 pub live under_way = if @work is some(:drawing(it)) { some(it) } else { none }
 live grip = if @work is some(:holding(it)) { some(it) } else { none }
 
-// The row that the held note has reached, even if it can't be left there.
-pub live held_pitch = @grip?.pitch(notebook.current.tune.limits)
+// The held note, on the row that it has reached, even if it can't be left there.
+pub live held = @grip.map(it => Note { ..it.note, pitch: it.pitch(notebook.current.tune.limits) })
 
 live moved = if @grip is some(it) { it.applied_to(notebook.current) } else { none }
 
@@ -47,6 +48,7 @@ live outcome = if @under_way is some(it) {
 pub live preview = @outcome else notebook.current
 
 pub live is_blocked = @outcome is none
+pub live refused_note = if @is_blocked { @held } else { none }
 
 pub live chosen = @preview.tune.notes.first_where(note => note.start == @chosen_start)
 

@@ -54,5 +54,9 @@ view Keys() {
       "To draw by keyboard, Tab to the sky. The arrows move the pen, Enter puts it down or lifts "
       "it, and Escape drops the stroke."
     </p>
+    <p class="muted">
+      "With Note, Enter takes hold of the note at the pen, Up and Down move it a row, and Enter "
+      "sets it."
+    </p>
   </div>
 }

@@ -67,9 +67,7 @@ pub view Sky(song: Song) {
     <path class="flight" d={@course.path()}/>
     <Glider course={@course}/>
     for note in song.tune.notes { <Bead note={note} limits={song.tune.limits}/> }
-    if pen.is_blocked and (pen.chosen, pen.held_pitch) is (some(note), some(pitch)) {
-      <RefusedNote note={Note { ..note, pitch }} limits={song.tune.limits}/>
-    }
+    if pen.refused_note is some(note) { <RefusedNote note={note} limits={song.tune.limits}/> }
     <circle
       id="cursor"
       cx={middle_of(cursor.place.slot())}
@@ -78,18 +76,33 @@ pub view Sky(song: Song) {
     />
   </svg>
   <p id="whereabouts" class="sr-only" role="status">
-    {whereabouts(song, cursor.place.slot(), pen.is_down)}
+    // A held note is read out below, and once is enough.
+    if pen.held is none {
+      {whereabouts(song, cursor.place.slot(), pen.is_down)}
+    } else {
+      "Pen down."
+    }
+  </p>
+  <p id="choice" class="sr-only" role="status">
+    if pen.refused_note is some(note) {
+      "A move to {note.description()} would leap more than {song.tune.limits.leap.label}."
+    } else if pen.chosen is some(note) {
+      "Chosen. {spoken_place(note.start)}: {spoken_note(note)}"
+    }
   </p>
 }
 
 fn whereabouts(song: Song, slot: Int, is_pen_down: Bool) -> Text {
-  found = match song.tune.note_at(slot) {
-    some(note) => (if note.is_pinned { "pinned " } else { "" }) + note.description()
-    none => "rest"
-  }
+  found = song.tune.note_at(slot).map(spoken_note) else "rest"
+  "Pen {if is_pen_down { "down" } else { "up" }}. {spoken_place(slot)}: {found}"
+}
 
-  place = "Bar {slot / slots_per_bar + 1}, beat {slot % slots_per_bar / 2 + 1}"
-  "Pen {if is_pen_down { "down" } else { "up" }}. {place}: {found}"
+fn spoken_place(slot: Int) -> Text {
+  "Bar {slot / slots_per_bar + 1}, beat {slot % slots_per_bar / 2 + 1}"
+}
+
+fn spoken_note(note: Note) -> Text {
+  (if note.is_pinned { "pinned " } else { "" }) + note.description()
 }
 
 view Band(from: Int, to: Int, ...rect) {

@@ -1,6 +1,6 @@
 import test_tabs { BrowserTab, css, open_tab, wait }
 import ./audio/speaker { Speaker }
-import ./helpers { bar_button, drag_through, opening_notes, press_through }
+import ./helpers { bar_button, drag_through, opening_notes, point, press_all, press_through, sky }
 import ./rules/arrangement { Tone }
 import ./rules/pitch { midi_number, pitch_name }
 
@@ -83,6 +83,44 @@ test "touching a note sounds it" {
   press_through(at_120(), [(37, "E5")])
   wait(100ms)
   expect sung() == "E5"
+}
+
+test "a note sounds on the chosen instrument when it's chosen, and at each new row" {
+  tab = at_120()
+  tab.click("Flute")
+  tab.click("Note")
+  drag_through(tab, [(8, "A3")])
+  expect sung() == "G4"
+  press_through(tab, [(8, "A3"), (8, "B3"), (12, "B3")])
+  expect sung() == "G4 G4 A4"
+
+  // C5 would be refused, and is still heard.
+  for row in ["C4", "D4", "C4"] { point(tab, 12, row) }
+  tab.pointer_up()
+  drag_through(tab, [(15, "G4")])
+  wait(1s)
+  expect sung() == "G4 G4 A4 B4 C5 B4"
+  expect Speaker.play.calls.all(
+    it => it.args.tone.part == :melody(:flute) and it.args.seconds < 0.5
+  )
+}
+
+test "the keys sound a note too, but not again where it has stopped" {
+  tab = at_120()
+  tab.focus(sky)
+  press_all(tab, "t enter down down down enter x")
+  expect sung() == "C4 B3 A3 A3"
+}
+
+test "while the tune plays, touch-ups are heard in the loop and nowhere else" {
+  tab = at_120()
+  tab.click("Note")
+  tab.click("Play")
+  drag_through(tab, [(8, "G4"), (8, "A4")])
+  tab.click("Split")
+  press_through(tab, [(10, "E4"), (10, "F4")])
+  wait(3s)
+  expect sung() == "C4 E4 F4 G4 A4 A4 A4 F4 D4"
 }
 
 test "a browser with no sound says so" {

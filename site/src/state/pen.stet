@@ -5,6 +5,7 @@ import ../rules/note { Note }
 import ../rules/stroke { Point, Stroke, Tick, Tool, ticks_per_slot }
 import ../rules/touch_up { TouchUp, touch_up }
 import ./notebook
+import ./player
 import ./studio
 
 pub data Place { tick: Tick, altitude: Altitude }
@@ -75,13 +76,20 @@ pub fn press(pointer: Int, at: Place) {
     found = notebook.current.tune.note_at(at.slot())
     @chosen_start = found?.start
     @work = found.map(note => Work.holding(Grip { note, from: at.altitude, to: at.altitude }))
+    sound_held()
   }
 }
 
 pub fn move(pointer: Int, to: Place) {
   if pointer != @holder { return }
   if edit @work is some(:drawing(it)) { it.move_to(to.in_sky()) }
+  was = @held
   if edit @work is some(:holding(it)) { it.to = to.altitude }
+  if @held != was { sound_held() }
+}
+
+fn sound_held() {
+  if @held is some(note) { player.sound_chosen(note.pitch) }
 }
 
 pub fn lift(pointer: Int) {
@@ -98,7 +106,11 @@ pub fn touch_up_chosen(touch: TouchUp) {
   let_go()
   index = notebook.current.tune.notes.find_where(note => note.start == @chosen_start)
     else return studio.refuse_unchosen()
-  studio.settle(touch_up(notebook.current, index, touch))
+  answer = touch_up(notebook.current, index, touch)
+  studio.settle(answer)
+
+  // Split chooses a new note, and Join keeps the one that was chosen.
+  if touch == :split and answer is :done(song) { player.sound_chosen(song.tune.notes[index].pitch) }
 }
 
 pub fn lose(pointer: Int) {

@@ -3,6 +3,7 @@ import widgets/toasts
 import ../audio/speaker { Speaker, now }
 import ../rules/arrangement { Tone, pulses_per_slot, tones_at }
 import ../rules/line { Slot, slot_count }
+import ../rules/pitch { Pitch }
 import ./pen
 import ./notebook
 
@@ -87,6 +88,17 @@ task audition {
   restart on pen.touched
 
   (_, pitch) = pen.touched else return
+  await sound_briefly(pitch)
+}
+
+// A tap may be over before the speaker has woken, so this doesn't stop when the pen is lifted.
+pub action sound_chosen(pitch: Pitch) {
+  restart if running
+
+  await sound_briefly(pitch)
+}
+
+fn sound_briefly(pitch: Pitch) {
   if @is_playing or await Speaker.wake() is not :ready { return }
   Speaker.hush()
   Speaker.play(

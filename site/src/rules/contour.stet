@@ -1,14 +1,116 @@
 // Makes the line follow notes that were set by hand. Everywhere else, the notes follow the line.
-import ./line { Height, Line, Slot }
+import ./line { Height, Line, Slot, max_height, slot_count }
 import ./note { Note }
+import ./tune { climbs_to, fits_line, follows_line, sinks_to }
+
+part proofs/contour
+
+pub spec fn has_same_breaths(before: Line, after: Line) -> Bool {
+  every slot in 0..slot_count { (after[slot] is none) == (before[slot] is none) }
+}
+
+pub spec fn is_level(line: Line, from: Int, to: Int, level: Height) -> Bool {
+  every slot in 0..slot_count {
+    if from <= slot < to { line[slot] == level }
+  }
+}
+
+// Wherever `after` has left `before`, `other` has gone the same way, and at least as far.
+pub spec fn moves_no_farther(before: Line, after: Line, other: Line) -> Bool {
+  every slot in 0..slot_count { lies_between(before[slot], after[slot], other[slot]) }
+}
+
+spec fn lies_between(before: Height?, after: Height?, other: Height?) -> Bool {
+  (some(from), some(height), some(to)) = (before, after, other) else return after == before
+  min(from, to) <= height <= max(from, to)
+}
 
 // Levels the line beneath the notes from `first` to `last`, which share a pitch. Then it works
 // outward from them, and moves the line just enough that no step goes against it.
 pub fn level_beneath(drawn: Line, notes: [Note], first: Int, last: Int, level: Height) -> Line {
+  proved require can_level(drawn, notes, first, last, level)
+  claim never panics
+  claim has_same_breaths(drawn, result) and follows_line(notes, result)
+  claim is_level(result, notes[first].start, notes[last].end(), level)
+  claim every other: Line {
+    if follows_line(notes, other)
+        and is_level(other, notes[first].start, notes[last].end(), level) {
+      moves_no_farther(drawn, result, other)
+    }
+  }
+
   var line = drawn
   line[notes[first].start..notes[last].end()].fill(level)
-  for i in last + 1..notes.size { give_way_ahead(edit line, notes[i - 1], notes[i]) }
-  for i in reverse 0..first { give_way_behind(edit line, notes[i], notes[i + 1]) }
+  prove has_same_breaths(drawn, line)
+  prove every i in 1..notes.size {
+    if i < first or i > last + 1 { steps_with(line, notes[i - 1], notes[i]) }
+  } by {
+    step_stays(drawn, line, notes[i - 1], notes[i])
+  }
+
+  ahead = given_way_ahead(line, notes, last)
+  prove every i in 1..first { steps_with(ahead, notes[i - 1], notes[i]) } by {
+    step_stays(line, ahead, notes[i - 1], notes[i])
+  }
+
+  both = given_way_behind(ahead, notes, first)
+  prove every i in last + 1..notes.size { steps_with(both, notes[i - 1], notes[i]) } by {
+    step_stays(ahead, both, notes[i - 1], notes[i])
+  }
+
+  prove every i in 1..notes.size { steps_with(both, notes[i - 1], notes[i]) }
+  both
+}
+
+fn given_way_ahead(drawn: Line, notes: [Note], last: Int) -> Line {
+  proved require can_start_from(drawn, notes, last)
+  proved require steps_follow(drawn, notes, last + 2, notes.size)
+  claim never panics
+  claim has_same_breaths(drawn, result) and is_same(drawn, result, 0, notes[last].end())
+  claim steps_follow(result, notes, last + 1, notes.size)
+  claim moves_least(drawn, result, notes, last)
+
+  var line = drawn
+  for i in last + 1..notes.size {
+    invariant has_same_breaths(drawn, line) and is_same(drawn, line, 0, notes[last].end())
+    invariant is_same(drawn, line, notes[i - 1].start + 1, slot_count)
+    invariant steps_follow(line, notes, last + 1, i)
+    invariant keeps_room(drawn, line, notes[last], notes[i - 1])
+    invariant moves_least(drawn, line, notes, last)
+
+    spec before = line
+    give_way_ahead(edit line, notes[i - 1], notes[i])
+    prove every k in last + 1..i { steps_with(line, notes[k - 1], notes[k]) } by {
+      step_stays(before, line, notes[k - 1], notes[k])
+    }
+  }
+
+  line
+}
+
+fn given_way_behind(drawn: Line, notes: [Note], first: Int) -> Line {
+  proved require can_start_from(drawn, notes, first)
+  proved require steps_follow(drawn, notes, 1, first)
+  claim never panics
+  claim has_same_breaths(drawn, result) and is_same(drawn, result, notes[first].start, slot_count)
+  claim steps_follow(result, notes, 1, first + 1)
+  claim moves_least(drawn, result, notes, first)
+
+  var line = drawn
+  for i in reverse 0..first {
+    invariant has_same_breaths(drawn, line) and is_same(drawn, line, notes[first].start, slot_count)
+    invariant is_same(drawn, line, 0, notes[i].start)
+    invariant steps_follow(line, notes, i + 1, first + 1)
+    invariant keeps_room(drawn, line, notes[first], notes[i])
+    invariant moves_least(drawn, line, notes, first)
+
+    spec before = line
+    give_way_behind(edit line, notes[i], notes[i + 1])
+    prove every k in i + 2..first + 1 { steps_with(line, notes[k - 1], notes[k]) } by {
+      step_stays(before, line, notes[k - 1], notes[k])
+    }
+  }
+
   line
 }
 

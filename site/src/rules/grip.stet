@@ -16,12 +16,28 @@ pub data Grip { note: Note, from: Altitude, to: Altitude }
 
 // The note moves by as many rows as the pen has, to the nearest, and stops at the range's ends.
 pub fn Grip.pitch(self, limits: Limits) -> Pitch {
+  claim limits.low <= result <= limits.high
+  claim if @to == @from and limits.low <= @note.pitch <= limits.high { result == @note.pitch }
+  claim every other in limits.low..=limits.high { @miss(result, limits) <= @miss(other, limits) }
+
   rows = (2 * (@to - @from) * (limits.high - limits.low) + max_height).floor_div(2 * max_height)
   (@note.pitch + rows).clamp(limits.low, limits.high)
 }
 
+// How far a move to this pitch is from the pen's own move, in thousandths of a row.
+spec fn Grip.miss(self, pitch: Int, limits: Limits) -> Int {
+  ((pitch - @note.pitch) * max_height - (@to - @from) * (limits.high - limits.low)).abs()
+}
+
 // What lifting the pen now would do, or none if the song no longer has the note.
 pub fn Grip.applied_to(self, song: Song) -> Outcome? {
+  claim (result is none) == not song.tune.notes.has(@note)
+  claim every index, note in song.tune.notes {
+    if note == @note {
+      result == touch_up(song, index, :move(@pitch(song.tune.limits)))
+    }
+  }
+
   index = try song.tune.notes.find(@note)
   touch_up(song, index, :move(@pitch(song.tune.limits)))
 }

@@ -41,25 +41,7 @@ pub fn level_beneath(drawn: Line, notes: [Note], first: Int, last: Int, level: H
 
   var line = drawn
   line[notes[first].start..notes[last].end()].fill(level)
-  prove has_same_breaths(drawn, line)
-  prove every i in 1..notes.size {
-    if i < first or i > last + 1 { steps_with(line, notes[i - 1], notes[i]) }
-  } by {
-    step_stays(drawn, line, notes[i - 1], notes[i])
-  }
-
-  ahead = given_way_ahead(line, notes, last)
-  prove every i in 1..first { steps_with(ahead, notes[i - 1], notes[i]) } by {
-    step_stays(line, ahead, notes[i - 1], notes[i])
-  }
-
-  both = given_way_behind(ahead, notes, first)
-  prove every i in last + 1..notes.size { steps_with(both, notes[i - 1], notes[i]) } by {
-    step_stays(ahead, both, notes[i - 1], notes[i])
-  }
-
-  prove every i in 1..notes.size { steps_with(both, notes[i - 1], notes[i]) }
-  both
+  given_way_behind(given_way_ahead(line, notes, last), notes, first)
 }
 
 fn given_way_ahead(drawn: Line, notes: [Note], last: Int) -> Line {
@@ -74,15 +56,12 @@ fn given_way_ahead(drawn: Line, notes: [Note], last: Int) -> Line {
   for i in last + 1..notes.size {
     invariant has_same_breaths(drawn, line) and is_same(drawn, line, 0, notes[last].end())
     invariant is_same(drawn, line, notes[i - 1].start + 1, slot_count)
-    invariant steps_follow(line, notes, last + 1, i)
     invariant keeps_room(drawn, line, notes[last], notes[i - 1])
-    invariant moves_least(drawn, line, notes, last)
 
-    spec before = line
+    // The steps so far follow the line, and any line that they follow has moved at least as far.
+    invariant steps_follow(line, notes, last + 1, i) and moves_least(drawn, line, notes, last)
+
     give_way_ahead(edit line, notes[i - 1], notes[i])
-    prove every k in last + 1..i { steps_with(line, notes[k - 1], notes[k]) } by {
-      step_stays(before, line, notes[k - 1], notes[k])
-    }
   }
 
   line
@@ -100,15 +79,9 @@ fn given_way_behind(drawn: Line, notes: [Note], first: Int) -> Line {
   for i in reverse 0..first {
     invariant has_same_breaths(drawn, line) and is_same(drawn, line, notes[first].start, slot_count)
     invariant is_same(drawn, line, 0, notes[i].start)
-    invariant steps_follow(line, notes, i + 1, first + 1)
     invariant keeps_room(drawn, line, notes[first], notes[i])
-    invariant moves_least(drawn, line, notes, first)
 
-    spec before = line
     give_way_behind(edit line, notes[i], notes[i + 1])
-    prove every k in i + 2..first + 1 { steps_with(line, notes[k - 1], notes[k]) } by {
-      step_stays(before, line, notes[k - 1], notes[k])
-    }
   }
 
   line

@@ -21,11 +21,11 @@ pub type LineTool = draw | bend | pin | erase
 
 // Note makes no stroke. It takes hold of one note, as a Grip.
 pub table Tool | label: Str | line_tool: LineTool? {
-  draw | "Draw" | :draw
-  bend | "Bend" | :bend
-  pin | "Pin" | :pin
-  erase | "Erase" | :erase
-  note | "Note" | none
+  draw         | "Draw"     | :draw
+  bend         | "Bend"     | :bend
+  pin          | "Pin"      | :pin
+  erase        | "Erase"    | :erase
+  note         | "Note"     | none
 }
 
 pub type Stroke {

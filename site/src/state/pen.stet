@@ -13,7 +13,9 @@ pub data Place { tick: Tick, altitude: Altitude }
 pub fn Place.slot(self) -> Slot { @tick / ticks_per_slot }
 
 // A stroke that's dragged out of the sky stays at its edge.
-fn Place.in_sky(self) -> Point { Point { tick: @tick, height: @altitude.clamp(0, max_height) } }
+fn Place.in_sky(self) -> Point {
+  Point { tick: @tick, height: @altitude.clamp(0, max_height) }
+}
 
 type Work = drawing(Stroke) | holding(Grip)
 

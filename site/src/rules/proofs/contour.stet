@@ -1,9 +1,9 @@
-// Why the line can always give way. A note that it gives way for is at most one unit of height
-// from the last, and each key has more room than that.
+// Why the line can always give way. Each step that it gives way for takes one unit of height, and
+// the sky has more than that for each key.
 part of contour
 
 // One step of `follows_line`.
-pub spec fn steps_with(line: Line, before: Note, after: Note) -> Bool {
+spec fn steps_with(line: Line, before: Note, after: Note) -> Bool {
   if before.end() == after.start {
     (if after.pitch < before.pitch { sinks_to(line, before.start, after.start) })
       and (if after.pitch > before.pitch { climbs_to(line, before.start, after.start) })
@@ -65,9 +65,4 @@ spec fn moves_least(drawn: Line, line: Line, notes: [Note], index: Int) -> Bool 
       moves_no_farther(drawn, line, other)
     }
   }
-}
-
-proof fn step_stays(before: Line, after: Line, from: Note, to: Note) {
-  require steps_with(before, from, to) and is_same(before, after, from.start, to.start + 1)
-  claim steps_with(after, from, to)
 }

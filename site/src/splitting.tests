@@ -80,6 +80,15 @@ test "Split and Join need a chosen note" {
   expect bars(tab) == before and tab.is_visible("Choose a note first, with the Note tool.")
 }
 
+test "a chosen note that's gone doesn't pass its mark to a later one" {
+  tab = with_note_tool()
+  choose(tab, 0)
+  expect chosen(tab) == "C"
+  tab.click("Clear")
+  tab.click("Surprise me")
+  expect melody(tab) != "" and chosen(tab) == ""
+}
+
 test "Split drops a move that hasn't been set" {
   tab = with_note_tool()
   press_through(tab, [(8, "G4"), (8, "A4")])

@@ -130,6 +130,9 @@ task let_go_on_change {
   restart on notebook.current
 
   let_go()
+
+  // Once the chosen note is gone, one that begins there later isn't chosen.
+  if @chosen is none { @chosen_start = none }
 }
 
 // A button that's let go in another window is never reported.

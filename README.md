@@ -16,7 +16,8 @@ pen leaves a breath. Draw over any stretch to replace it.
 - **Bend** pulls part of the line up or down, **Pin** keeps the notes that you like, and **Erase**
   leaves a rest. **New take** sings the same line another way.
 - **Note** does just what it's told, whatever the chord prefers. Press above or below a note to
-  choose it. Then drag it up or down, **Split** it in two, or **Join** it to the next.
+  choose it. Then drag it up or down, **Split** it in two, or **Join** it to the next. Their keys
+  are T, X and J.
 - Choose a landscape for its chords and accompaniment, or press a hill's chord to change it.
 - Set the singer's range and largest leap below the picture.
 - The tune is saved in your browser. **Share** gives a link, a WAV file or a MIDI file.
@@ -56,6 +57,17 @@ tunes that keep them, and that there's no way round it. The rest are proved of t
 - The keyboard's pen starts on the range's middle row, or the upper of two. In a new range it takes
   the row nearest its place in the sky, and the upper on a tie. Working out that place is only
   tested.
+
+**Touching up a note**
+
+- A move, a split or a join gives just the notes that were asked for, and pins them. No other note's
+  pitch, place, length or pin changes. A move that ends on its old row changes nothing.
+- It's refused only if it would split an eighth, join across a breath or a bar line or past the last
+  note, make a note of five or seven eighths, or leap over the limit. It never panics.
+- The line becomes level on the touched note's row, and every breath stays. Anywhere else, even
+  beneath a pin, a point of the line moves only if the tune couldn't follow the line without that,
+  and no farther than it has to.
+- A dragged note goes to the row of the range that's nearest to the pen's own move up or down.
 
 **Changes**
 
@@ -102,6 +114,10 @@ tunes that keep them, and that there's no way round it. The rest are proved of t
   strong beats get a note of that chord.
 - That the rhythm follows the bends, and that unpinned notes outside a stroke prefer to stay.
 - That a bend on a pinned note is explained when the pen is lifted, and adds no step to Undo.
+- That Note chooses and marks the note at the pen, sounds it, and gives it to a screen reader. Nobody
+  has tried that with a real one.
+- That a touch-up is one step of Undo, and choosing is none. That a refused one changes nothing on
+  the page and gives the right reason, and that a move looks refused before the pen is lifted.
 - That the keyboard's pen is drawn on its row, and follows the arrows and each change of range.
 - Turning a pointer's place into a time and a height, and all that's drawn.
 - The accompaniment, and the bytes of a MIDI file. Generated files are read back, note by note.
@@ -109,15 +125,6 @@ tunes that keep them, and that there's no way round it. The rest are proved of t
   for its pitch, place and length. Nobody has yet judged the sound by ear.
 - That old links still open with their notes, and that a link doesn't replace your own tune.
 - That a reload, a link, another tab or a held key doesn't lose your work, as described below.
-
-## Touching up a note
-
-- A move, a split or a join gives just the notes that were asked for, pins them, and changes no
-  other. It's one step of Undo. Choosing a note, or ending a move on its old row, changes nothing.
-- It's refused only if it would split an eighth, join across a breath or a bar line, make a note of
-  five or seven eighths, or leap over the limit. Then nothing changes, and the page says why.
-- The line becomes level on the touched note's row. Where the tune would then step against it, it
-  gives way, even beneath a pin, but only as far along that phrase as it has to. Breaths stay.
 
 ## Where the brief was silent
 
@@ -127,7 +134,15 @@ tunes that keep them, and that there's no way round it. The rest are proved of t
   that one leap off. While the first or last bar is empty, that leap is free.
 - **A pin also holds the line beneath it.** The line that's shown is the one that the tune follows,
   so a rising drag across a high pin may come down from it. Lifting the pen on a pin leaves no
-  breath. To bend a pinned note, unpin it first.
+  breath. To bend a pinned note, unpin it first. Only Note can move that line.
+- **The line gives way to a touch-up by as little as it can,** so a step beside a touched note may
+  lie on a slope that's too slight to see.
+- **The chosen note** stays chosen while a note begins in its place, even after Undo or New take.
+  Pressing on a breath or picking up another tool leaves nothing chosen.
+- **A move that hasn't been set** is dropped by Split, Join, another tool or any change to the tune.
+  A row that would be refused still sounds. Split sounds the note that it chooses, and Join is
+  silent.
+- **The keyboard's pen** goes to the row of a note that it takes hold of, and moves with it.
 - **The calm rhythm** has fewer notes to cover the same climb, so it leaps more. That two fifths of
   its moves are steps is enough.
 - **When pins and the other rules disagree, the change is refused** and explained. That happens if

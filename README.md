@@ -114,8 +114,8 @@ tunes that keep them, and that there's no way round it. The rest are proved of t
   strong beats get a note of that chord.
 - That the rhythm follows the bends, and that unpinned notes outside a stroke prefer to stay.
 - That a bend on a pinned note is explained when the pen is lifted, and adds no step to Undo.
-- That Note chooses and marks the note at the pen, sounds it, and gives it to a screen reader. Nobody
-  has tried that with a real one.
+- That Note chooses and marks the note at the pen, sounds it, and gives it to a screen reader.
+  Nobody has tried a real screen reader on it.
 - That a touch-up is one step of Undo, and choosing is none. That a refused one changes nothing on
   the page and gives the right reason, and that a move looks refused before the pen is lifted.
 - That the keyboard's pen is drawn on its row, and follows the arrows and each change of range.

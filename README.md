@@ -19,6 +19,8 @@ pen leaves a breath. Draw over any stretch to replace it.
   choose it. Then drag it up or down, **Split** it in two, or **Join** it to the next. Their keys
   are T, X and J.
 - Choose a landscape for its chords and accompaniment, or press a hill's chord to change it.
+- To repeat a bar, press its hill's chord and copy it to another bar. That bar gets its notes, pins,
+  breaths, line and chord, and the two aren't tied together afterwards. It's one step of Undo.
 - Set the singer's range and largest leap below the picture.
 - The tune is saved in your browser. **Share** gives a link, a WAV file or a MIDI file.
 - **How it works** lists the keys. You can draw with the keyboard too. Its pen sits on a note's
@@ -151,6 +153,13 @@ tunes that keep them, and that there's no way round it. The rest are proved of t
 - **A new chord on one hill** moves that bar's notes only as far as the rules and the notes on each
   side allow, so a level stretch that runs into the next bar stays. It's one step of Undo. A
   landscape, a rhythm, new limits and New take refit the whole tune.
+- **A copy redraws a bar, so it leaves that bar's pins untouched.** It's refused unless it has the
+  same note in each pin's place, over the same line. Such a note stays pinned, even if its original
+  isn't.
+- **A copy and its original never give way.** If the tune keeps the rules with the copy in it, no
+  other bar changes. Otherwise the other bars' unpinned notes are refitted, as after a stroke. If
+  that can't join the copy up, it's refused and explained. So a bar can't be copied next to itself
+  if the way from its last note to its first leaps too far, or goes against the line.
 - **New take** tries 30 variations. If they all sound the same, it says that none turned up.
 - **Unpinned notes outside a stroke** prefer to stay, but may move to suit it.
 - **A link** never replaces your saved tune unless you choose to keep it. Until then, your changes

@@ -1,4 +1,4 @@
-import ./line { Slot }
+import ./line { Bar, Slot, slots_per_bar }
 import ./pitch { Pitch, pitch_name }
 
 // The lengths that one written note can have.
@@ -19,3 +19,5 @@ pub fn Note.description(self) -> Text { "{@length.label} {pitch_name(@pitch)}" }
 pub fn Note.end(self) -> Int { @start + @length.slots }
 
 pub fn Note.covers(self, slot: Int) -> Bool { @start <= slot < @end() }
+
+pub fn Note.bar(self) -> Bar { @start / slots_per_bar }

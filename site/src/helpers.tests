@@ -56,6 +56,13 @@ pub fn pin(tab: BrowserTab, from: Int, to: Int) {
   tab.click("Draw")
 }
 
+pub fn sign(number: Int) -> Text { css(".sign[aria-label^='Bar {number}:']") }
+
+pub fn copy_bar(tab: BrowserTab, from: Int, to: Int) {
+  tab.click(sign(from))
+  tab.click("Copy to bar {to}")
+}
+
 pub fn bar_button(number: Int) -> Text { css(`[data-tip="Play from bar ` + "{number}" + `"]`) }
 
 // What the staff says is in a bar, counting from 1.

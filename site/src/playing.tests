@@ -1,6 +1,8 @@
 import test_tabs { BrowserTab, css, open_tab, wait }
 import ./audio/speaker { Speaker }
-import ./helpers { bar_button, drag_through, opening_notes, point, press_all, press_through, sky }
+import ./helpers {
+  bar_button, copy_bar, drag_through, opening_notes, point, press_all, press_through, sky,
+}
 import ./rules/arrangement { Tone }
 import ./rules/pitch { midi_number, pitch_name }
 
@@ -77,6 +79,17 @@ test "a stretch that's redrawn in flight is heard on the same lap" {
   drag_through(tab, [(16, "A4"), (23, "A4")])
   wait(5.5s)
   expect sung() == "C4 E4 F4 G4 A4 G4 E4 D4 A4 A4"
+}
+
+test "a bar that's copied in flight is heard on the same lap, over its chord" {
+  tab = at_120()
+  tab.click("Play")
+  wait(1s)
+  copy_bar(tab, 1, 3)
+  wait(4.5s)
+  expect sung() == "C4 E4 F4 G4 A4 G4 E4 D4 C4 E4 F4 G4 A4"
+  bass = Speaker.play.calls.map(call => call.args.tone).filter(it => it.part == :bass)
+  expect bass.map(it => pitch_name(it.pitch)).join(" ") == "C2 G2 G2 D3 C2 G2"
 }
 
 test "touching a note sounds it" {

@@ -1,6 +1,7 @@
 // The changes that someone can ask for. One that the rules refuse is explained instead.
 import widgets/toasts
 import ../rules/arrangement { Playback }
+import ../rules/bar_copy
 import ../rules/chord { Chord }
 import ../rules/flights { opening_song, random_flight }
 import ../rules/limits { Leap, Limits }
@@ -67,6 +68,30 @@ pub fn set_landscape(landscape: Landscape) {
 
 pub fn set_chord(bar: Bar, chord: Chord) { change(notebook.current.with_chord(bar, chord)) }
 pub fn set_pace(pace: Pace) { restyle(it => it.pace = pace) }
+
+// On a phone the copy may be out of sight, so the page says what it did.
+pub fn copy_bar(from: Bar, to: Bar) {
+  match bar_copy.copy_bar(notebook.current, from, to) {
+    :copied(next) => {
+      if next == notebook.current {
+        return toasts.show("Bar {to + 1} is already the same as bar {from + 1}.")
+      }
+
+      notebook.set_song(next)
+      toasts.show("Copied bar {from + 1} to bar {to + 1}.")
+    }
+    :pin_in_the_way =>
+      refuse("That copy would change a pinned note in bar {to + 1}. Unpin it first.")
+    :cannot_join => refuse(cannot_join(from, to, notebook.current))
+  }
+}
+
+fn cannot_join(from: Bar, to: Bar, song: Song) -> Text {
+  "Bar {from + 1} can't be copied to bar {to + 1}. There's no way to join it up that follows the "
+    + "line and leaps {song.tune.limits.leap.label} at most. "
+    + (if song.pins().is_empty() { "Change" } else { "Unpin a note, change" })
+    + " how bar {from + 1} begins or ends, or allow bigger leaps."
+}
 
 pub fn vary() {
   if notebook.current.tune.notes.all(note => note.is_pinned) {

@@ -206,3 +206,10 @@ test "the quickest keys to each chord still choose it" {
     expect tab.is_visible("Bar 2: {chord}")
   }
 }
+
+test "the hint about hills and How it works both mention copying" {
+  tab = open_tab("/")
+  expect tab.is_visible("Tap a hill's chord to change it or copy its bar")
+  tab.click("How it works")
+  expect tab.has_text(css("dialog"), "choose a bar to copy it to")
+}

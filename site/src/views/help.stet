@@ -41,6 +41,11 @@ view Guide() {
       "the note that you choose, and pins it. The line then follows the note."
     </p>
     <p>
+      <b>"Repeat a bar. "</b>
+      "Press its hill's chord, and choose a bar to copy it to. That bar gets its notes, line and "
+      "chord, unless a pin is in the way. Afterwards each can be changed by itself."
+    </p>
+    <p>
       <b>"Take it to a piano. "</b>
       "Every tune here can be played on the white keys."
     </p>

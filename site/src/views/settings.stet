@@ -17,7 +17,7 @@ pub view Settings() {
 
 view StyleSettings(style: Style) {
   <section>
-    <h2>"Landscape" <small>"Tap a hill's chord to change it"</small></h2>
+    <h2>"Landscape" <small>"Tap a hill's chord to change it or copy its bar"</small></h2>
     <div class="landscapes">
       for place in Landscape.all {
         <button

@@ -1,19 +1,63 @@
 // Copying one bar over another. The copy and its original are fixed, and the other bars give way.
-import ./compose { compose }
+import ./compose { compose, has_pins }
 import ./limits { Limits }
-import ./line { Bar, Line, slots_per_bar }
+import ./line { Bar, Line, bar_count, slot_count, slots_per_bar }
 import ./note { Note }
 import ./song { Song }
 import ./style { Style }
-import ./tune { Tune }
+import ./tune { Tune, fills_line, fits_line, keeps_rules }
+
+part proofs/bar_copy
 
 pub type Outcome = copied(Song) | pin_in_the_way | cannot_join
 
 pub fn copy_bar(song: Song, from: Bar, to: Bar) -> Outcome {
   require from != to
 
+  // It gives an exact copy, and is refused only if no tune at all could have one.
+  claim if result is :copied(after) { has_copy(song, from, to, after.tune) }
+  claim every tune: Tune {
+    if has_copy(song, from, to, tune) { result is :copied(_) }
+  }
+
+  claim if result is :copied(after) {
+    after.style == Style { ..song.style, chords: after.style.chords }
+      and every bar in 0..bar_count {
+        after.style.chords[bar] == song.style.chords[if bar == to { from } else { bar }]
+      }
+  }
+
+  // The other bars change only if they have to, and gain no pins.
+  claim every tune: Tune {
+    if has_copy(song, from, to, tune) and keeps_others(song.tune, to, tune) {
+      result is :copied(after) and keeps_others(song.tune, to, after.tune)
+    }
+  }
+
+  claim if result is :copied(after) {
+    every note in after.pins() {
+      note.start / slots_per_bar == to or song.tune.notes.has(note)
+    }
+  }
+
+  // Nobody is told to unpin a note in a bar that has no pin.
+  claim if result is :pin_in_the_way {
+    any pin in song.pins() { pin.start / slots_per_bar == to }
+  }
+
   line = pasted_line(song.tune.line, from, to)
   notes = pasted_notes(song, from, to)
+  prove every tune: Tune {
+    if has_copy(song, from, to, tune) {
+      is_fitted_around(from, to, song.tune.limits, line, notes, tune)
+        and (every pin in song.tune.notes {
+          if pin.is_pinned { notes.has(pin) }
+        })
+        and if keeps_others(song.tune, to, tune) { keeps_rules(song.tune.limits, line, notes) }
+    }
+  } by {
+    copies_agree(song, from, to, line, notes, tune)
+  }
 
   // A copy redraws its bar, so it may change neither a pin nor the line beneath one.
   if song.around_pins(line) != line or not song.pins().all(pin => notes.has(pin)) {
@@ -28,7 +72,61 @@ pub fn copy_bar(song: Song, from: Bar, to: Bar) -> Outcome {
   :copied(Song { tune, style })
 }
 
+// The tune has the song's original, its copy and all of its pins.
+spec fn has_copy(song: Song, from: Bar, to: Bar, tune: Tune) -> Bool {
+  tune.limits == song.tune.limits
+    and is_line_copied(song.tune.line, from, to, tune.line)
+    and is_bar_kept(song.tune.notes, from, tune.notes)
+    and are_notes_copied(song, from, to, tune.notes)
+    and has_pins(tune, song.tune.notes)
+    and every slot in 0..slot_count {
+      if song.is_pinned_at(slot) { tune.line[slot] == song.tune.line[slot] }
+    }
+}
+
+spec fn is_line_copied(before: Line, from: Bar, to: Bar, after: Line) -> Bool {
+  every slot in 0..slot_count {
+    after[slot]
+      == before[if slot / slots_per_bar == to { slot + (from - to) * slots_per_bar } else { slot }]
+  }
+}
+
+spec fn is_bar_kept(before: [Note], bar: Int, after: [Note]) -> Bool {
+  (every note in before {
+    if note.start / slots_per_bar == bar { after.has(note) }
+  })
+    and (every note in after {
+      if note.start / slots_per_bar == bar { before.has(note) }
+    })
+}
+
+spec fn keeps_others(before: Tune, to: Bar, after: Tune) -> Bool {
+  every bar in 0..bar_count { bar == to or is_bar_kept(before.notes, bar, after.notes) }
+}
+
+spec fn are_notes_copied(song: Song, from: Bar, to: Bar, after: [Note]) -> Bool {
+  (every original in song.tune.notes {
+    if original.start / slots_per_bar == from {
+      any note in after { is_twin(song, original, to - from, note) }
+    }
+  })
+    and (every note in after {
+      if note.start / slots_per_bar == to {
+        any original in song.tune.notes { is_twin(song, original, to - from, note) }
+      }
+    })
+}
+
+// The same note, so many bars later. It's pinned if its original is, or if a pin was there already.
+spec fn is_twin(song: Song, original: Note, bars: Int, note: Note) -> Bool {
+  note.start == original.start + bars * slots_per_bar
+    and (note.pitch == original.pitch and note.length == original.length)
+    and note.is_pinned == (original.is_pinned or song.is_pinned_at(note.start))
+}
+
 fn pasted_line(drawn: Line, from: Bar, to: Bar) -> Line {
+  claim is_line_copied(drawn, from, to, result)
+
   var line = drawn
   for i in 0..slots_per_bar {
     line[to * slots_per_bar + i] = drawn[from * slots_per_bar + i]
@@ -38,6 +136,14 @@ fn pasted_line(drawn: Line, from: Bar, to: Bar) -> Line {
 }
 
 fn pasted_notes(song: Song, from: Bar, to: Bar) -> List<Note> {
+  claim are_notes_copied(song, from, to, result)
+  claim every bar in 0..bar_count { bar == to or is_bar_kept(song.tune.notes, bar, result) }
+  claim every line: Line {
+    if is_line_copied(song.tune.line, from, to, line) {
+      fits_line(result, line) and fills_line(result, line)
+    }
+  }
+
   notes = song.tune.notes
   copies = notes.filter(note => note.bar() == from).map(note => {
     start = to * slots_per_bar + note.start % slots_per_bar
@@ -56,11 +162,37 @@ fn refitted_around(
   style: Style,
   notes: [Note],
 ) -> Tune? {
-  held = notes.map(note => {
-    Note { ..note, is_pinned: note.is_pinned or note.bar() == from or note.bar() == to }
-  })
+  proved require fits_line(notes, line) and fills_line(notes, line)
+  claim if result is some(tune) { is_fitted_around(from, to, limits, line, notes, tune) }
+  claim if result is some(tune) {
+    every note in tune.notes {
+      if note.is_pinned { notes.has(note) }
+    }
+  }
+
+  claim every tune: Tune {
+    if is_fitted_around(from, to, limits, line, notes, tune) { result is not none }
+  }
+
+  held = notes.map(note => held_in(from, to, note))
+  prove every tune: Tune {
+    if is_fitted_around(from, to, limits, line, notes, tune) {
+      any other: Tune {
+        other.limits == limits and other.line == line and has_pins(other, held)
+      }
+    }
+  } by {
+    can_be_held(from, to, notes, held, tune)
+  }
 
   fitted = try compose(limits, line, style, held)
   freed = fitted.notes.map(note => Note { ..note, is_pinned: note.is_pinned and notes.has(note) })
+  proof pins_are_no_rule(fitted, freed)
+  proof bar_comes_back(notes, from, fitted, freed)
+  proof bar_comes_back(notes, to, fitted, freed)
   Tune.checked(limits, line, freed) else panic("no rule depends on a pin")
+}
+
+fn held_in(from: Bar, to: Bar, note: Note) -> Note {
+  Note { ..note, is_pinned: note.is_pinned or note.bar() == from or note.bar() == to }
 }

@@ -1,0 +1,102 @@
+// Why a copy is exact, and is refused only if it can't be sung.
+part of bar_copy
+
+spec fn is_fitted_around(
+  from: Bar,
+  to: Bar,
+  limits: Limits,
+  line: Line,
+  notes: [Note],
+  tune: Tune,
+) -> Bool {
+  tune.limits == limits
+    and tune.line == line
+    and has_pins(tune, notes)
+    and is_bar_kept(notes, from, tune.notes)
+    and is_bar_kept(notes, to, tune.notes)
+}
+
+// Any tune that has the copy agrees with what was pasted, wherever that's fixed.
+proof fn copies_agree(song: Song, from: Bar, to: Bar, line: Line, notes: [Note], tune: Tune) {
+  require from != to and has_copy(song, from, to, tune)
+  require is_line_copied(song.tune.line, from, to, line) and fits_line(notes, line)
+  require are_notes_copied(song, from, to, notes)
+  require every bar in 0..bar_count { bar == to or is_bar_kept(song.tune.notes, bar, notes) }
+  claim is_fitted_around(from, to, song.tune.limits, line, notes, tune)
+  claim every pin in song.tune.notes {
+    if pin.is_pinned { notes.has(pin) }
+  }
+
+  claim if keeps_others(song.tune, to, tune) { keeps_rules(song.tune.limits, line, notes) }
+
+  prove tune.line == line
+  prove is_bar_kept(notes, to, tune.notes)
+  prove every note in notes { note.bar() == to or song.tune.notes.has(note) }
+  prove every note in song.tune.notes { note.bar() == to or notes.has(note) }
+
+  if keeps_others(song.tune, to, tune) {
+    prove every note in notes { is_bar_kept(notes, note.bar(), tune.notes) }
+    prove every note in tune.notes { is_bar_kept(notes, note.bar(), tune.notes) }
+    same_notes_same_order(notes, tune.notes, line, min(notes.size, tune.notes.size))
+    prove notes.size == tune.notes.size
+    pins_are_no_rule(tune, notes)
+  }
+}
+
+proof fn same_notes_same_order(ours: [Note], theirs: [Note], line: Line, count: Int) {
+  require fits_line(ours, line) and fits_line(theirs, line)
+  require (every note in ours { theirs.has(note) }) and (every note in theirs { ours.has(note) })
+  require 0 <= count <= min(ours.size, theirs.size)
+  claim every i in 0..count { ours[i] == theirs[i] }
+  claim (count == ours.size) == (count == theirs.size)
+
+  if count > 0 {
+    same_notes_same_order(ours, theirs, line, count - 1)
+    prove theirs.has(ours[count - 1]) and ours.has(theirs[count - 1])
+  }
+
+  prove if count < ours.size { theirs.has(ours[count]) }
+  prove if count < theirs.size { ours.has(theirs[count]) }
+}
+
+proof fn pins_are_no_rule(tune: Tune, notes: [Note]) {
+  require notes.size == tune.notes.size
+  require every i, note in tune.notes { notes[i] == Note { ..note, is_pinned: notes[i].is_pinned } }
+  claim keeps_rules(tune.limits, tune.line, notes)
+}
+
+proof fn can_be_held(from: Bar, to: Bar, notes: [Note], held: [Note], tune: Tune) {
+  require is_fitted_around(from, to, tune.limits, tune.line, notes, tune)
+  require held == notes.map(note => held_in(from, to, note))
+  claim any other: Tune {
+    other.limits == tune.limits and other.line == tune.line and has_pins(other, held)
+  }
+
+  pinned = tune.notes.map(note => held_in(from, to, note))
+  pins_are_no_rule(tune, pinned)
+  prove every note in tune.notes { pinned.has(held_in(from, to, note)) }
+  prove Tune.checked(tune.limits, tune.line, pinned) is some(other) and has_pins(other, held)
+}
+
+// The bar's held notes cover its line, which leaves no room there for any other.
+proof fn bar_comes_back(notes: [Note], bar: Bar, fitted: Tune, freed: [Note]) {
+  require fits_line(notes, fitted.line) and fills_line(notes, fitted.line)
+  require every note in notes {
+    if note.bar() == bar { fitted.notes.has(Note { ..note, is_pinned: true }) }
+  }
+
+  require freed
+    == fitted.notes.map(note => Note { ..note, is_pinned: note.is_pinned and notes.has(note) })
+  claim is_bar_kept(notes, bar, freed)
+
+  prove every note in notes {
+    notes.has(Note { ..note, is_pinned: true }) == note.is_pinned
+  }
+
+  prove every note in fitted.notes { fitted.line[note.start] is not none }
+  prove every note in fitted.notes {
+    if note.bar() == bar {
+      any own in notes { note == Note { ..own, is_pinned: true } }
+    }
+  }
+}

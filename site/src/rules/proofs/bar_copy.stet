@@ -29,17 +29,13 @@ proof fn copies_agree(song: Song, from: Bar, to: Bar, line: Line, notes: [Note],
 
   claim if keeps_others(song.tune, to, tune) { keeps_rules(song.tune.limits, line, notes) }
 
-  prove tune.line == line
   prove is_bar_kept(notes, to, tune.notes)
   prove every note in notes { note.bar() == to or song.tune.notes.has(note) }
   prove every note in song.tune.notes { note.bar() == to or notes.has(note) }
 
   if keeps_others(song.tune, to, tune) {
     prove every note in notes { is_bar_kept(notes, note.bar(), tune.notes) }
-    prove every note in tune.notes { is_bar_kept(notes, note.bar(), tune.notes) }
     same_notes_same_order(notes, tune.notes, line, min(notes.size, tune.notes.size))
-    prove notes.size == tune.notes.size
-    pins_are_no_rule(tune, notes)
   }
 }
 
@@ -50,13 +46,7 @@ proof fn same_notes_same_order(ours: [Note], theirs: [Note], line: Line, count: 
   claim every i in 0..count { ours[i] == theirs[i] }
   claim (count == ours.size) == (count == theirs.size)
 
-  if count > 0 {
-    same_notes_same_order(ours, theirs, line, count - 1)
-    prove theirs.has(ours[count - 1]) and ours.has(theirs[count - 1])
-  }
-
-  prove if count < ours.size { theirs.has(ours[count]) }
-  prove if count < theirs.size { ours.has(theirs[count]) }
+  if count > 0 { same_notes_same_order(ours, theirs, line, count - 1) }
 }
 
 proof fn pins_are_no_rule(tune: Tune, notes: [Note]) {
@@ -65,6 +55,7 @@ proof fn pins_are_no_rule(tune: Tune, notes: [Note]) {
   claim keeps_rules(tune.limits, tune.line, notes)
 }
 
+// A tune that has the two bars is still a tune once they're pinned, so `compose` won't give up.
 proof fn can_be_held(from: Bar, to: Bar, notes: [Note], held: [Note], tune: Tune) {
   require is_fitted_around(from, to, tune.limits, tune.line, notes, tune)
   require held == notes.map(note => held_in(from, to, note))
@@ -74,7 +65,6 @@ proof fn can_be_held(from: Bar, to: Bar, notes: [Note], held: [Note], tune: Tune
 
   pinned = tune.notes.map(note => held_in(from, to, note))
   pins_are_no_rule(tune, pinned)
-  prove every note in tune.notes { pinned.has(held_in(from, to, note)) }
   prove Tune.checked(tune.limits, tune.line, pinned) is some(other) and has_pins(other, held)
 }
 
@@ -94,9 +84,4 @@ proof fn bar_comes_back(notes: [Note], bar: Bar, fitted: Tune, freed: [Note]) {
   }
 
   prove every note in fitted.notes { fitted.line[note.start] is not none }
-  prove every note in fitted.notes {
-    if note.bar() == bar {
-      any own in notes { note == Note { ..own, is_pinned: true } }
-    }
-  }
 }

@@ -123,3 +123,15 @@ test "an empty copy is refused if it would leave two pins too far apart" {
   expect names(checked_copy(song, 6, 5), 5) == ""
   expect copy_bar(song.with_pins(36, 36, true).with_pins(56, 56, true), 6, 5) == :cannot_join
 }
+
+test "copies agree with the model in the busiest tune, over the widest range" {
+  set_time_limit(120s)
+  var drawn = empty_line
+  for slot in 0..64 { drawn[slot] = slot * 389 % 1001 }
+  within = Limits { low: 0, high: 28, leap: each(:step, :octave) }
+  song = Song.blank().with_limits(within)?.redrawn(drawn) else panic("refused")
+  expect song.tune.notes.size == 64
+  for to in 0..8 {
+    if to != 3 { _ = checked_copy(song, 3, to) }
+  }
+}

@@ -8,6 +8,14 @@ a staff. It's written in Stet, whose pages are experimental, and has been tried 
     stet test           # needs Chromium
     stet prove
 
+## Questions for the owner
+
+- **Should a copy replace the pins in the bar that it lands on?** The brief says that redrawing
+  leaves pins untouched, so for now such a copy is refused, and asks you to unpin first.
+- **Should a copy that can't be joined up be changed to fit?** A copy has to be exact, so for now
+  it's refused. That's 7 of the opening tune's 56 copies, such as bar 1 to bar 2, which would leap a
+  sixth.
+
 ## How to use it
 
 Press **Play**, and drag across the sky. Steep slopes and bends make quick notes, and lifting the
@@ -71,6 +79,16 @@ tunes that keep them, and that there's no way round it. The rest are proved of t
   and no farther than it has to.
 - A dragged note goes to the row of the range that's nearest to the pen's own move up or down.
 
+**Copying a bar**
+
+- A copy has just its original's notes, at the same pitches, places and lengths, and its breaths,
+  line and chord. A note is pinned just if its original is, or if it was already pinned there.
+- The original doesn't change, and nor does any pinned note or the line beneath one. The other bars
+  keep their line and chords, and gain no pins.
+- If the other bars can all keep their notes, they do.
+- A copy is refused only if no tune at all could keep the rules, the limits and the first two points
+  above.
+
 **Changes**
 
 - Redrawing leaves each pinned note's pitch, place and length untouched. So do bending, erasing, a
@@ -101,7 +119,8 @@ tunes that keep them, and that there's no way round it. The rest are proved of t
 - The line is read once for each eighth note, so a smaller wiggle is neither shown nor sung.
 - They cover the plain functions in rules/ and formats/. That the page calls those with what you
   did, and shows their answers, is tested.
-- They say nothing of a call that panics. That composing never does is tested, on generated lines.
+- They say nothing of a call that panics. That composing and copying never do is tested, on
+  generated lines.
 - No claim says that a note aims for the line's height, or that the tune takes the search's pitches.
   With nothing pinned, a chant on one note would satisfy them all. That the notes stay near the line
   is tested.
@@ -120,6 +139,10 @@ tunes that keep them, and that there's no way round it. The rest are proved of t
   Nobody has tried a real screen reader on it.
 - That a touch-up is one step of Undo, and choosing is none. That a refused one changes nothing on
   the page and gives the right reason, and that a move looks refused before the pen is lifted.
+- That a copy is one step of Undo, or none if it changes nothing, and is heard in the loop. That the
+  page says what it did, or gives the right reason for refusing. That when some notes have to give
+  way to a copy, the rest prefer to stay.
+- That a hill's menu works by pointer, touch and keyboard, names each choice, and fits 320 pixels.
 - That the keyboard's pen is drawn on its row, and follows the arrows and each change of range.
 - Turning a pointer's place into a time and a height, and all that's drawn.
 - The accompaniment, and the bytes of a MIDI file. Generated files are read back, note by note.
@@ -160,6 +183,8 @@ tunes that keep them, and that there's no way round it. The rest are proved of t
   other bar changes. Otherwise the other bars' unpinned notes are refitted, as after a stroke. If
   that can't join the copy up, it's refused and explained. So a bar can't be copied next to itself
   if the way from its last note to its first leaps too far, or goes against the line.
+- **A hill's menu** has its chords, and then the bars to copy to. Typing a bar's number goes to it.
+  Up still opens the menu at its last chord.
 - **New take** tries 30 variations. If they all sound the same, it says that none turned up.
 - **Unpinned notes outside a stroke** prefer to stay, but may move to suit it.
 - **A link** never replaces your saved tune unless you choose to keep it. Until then, your changes
@@ -184,4 +209,6 @@ tunes that keep them, and that there's no way round it. The rest are proved of t
 | formats/ | Links, MIDI and WAV |
 
 It uses Stet's look, icons, dialog, menus, toasts, tooltips, shortcuts, range slider and undo. No
-other ready-made part fits, since the page has no table, tabs or list to sort.
+other ready-made part fits, since the page has no table, tabs or list to sort. The bars to copy to
+aren't in the menus' `Submenu`, since on a narrow screen that opens over the chords as the pointer
+passes.

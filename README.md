@@ -41,11 +41,11 @@ pen leaves a breath. Draw over any stretch to replace it.
 **Every tune** that the page can have, even one that came from a link, keeps these:
 
 - Every note is within the range.
-- No leap is over the limit, even across a breath.
-- Within a phrase, the tune steps down only where the line is lower than it was as the last note
-  began, and has been no lower since. Steps up are the same, the other way. So the tune never steps
-  down where the line has been climbing, and along a stretch that never dips, no note that begins
-  there is lower than an earlier one. Those that begin along a level stretch share a pitch.
+- No leap is over the limit, even across a breath. The leap back to the start counts only while its
+  switch is on, and the first and last bars both have notes.
+- Between breaths, the tune never steps against the line. It steps down only where the line has sunk
+  to its lowest since the last note began, and up only where it has climbed to its highest. So a
+  rising stretch never has a falling step, and notes that begin on a level one share a pitch.
 - Notes sound just where the line is drawn, one at a time, and none crosses a bar line.
 
 Those are checked at every change, by `Tune.checked`. It's proved that the check accepts just the
@@ -53,14 +53,14 @@ tunes that keep them, and that there's no way round it. The rest are proved of t
 
 **Drawing**
 
-- Draw gives each eighth note the pen's height as it passed the middle, leaves a breath where the
+- Draw puts the line where the pen passed the middle of each eighth note, leaves a breath where the
   pen is lifted, and leaves the rest of the line alone. A tap draws nothing, and a stroke that
   begins in a breath beside a phrase keeps that breath.
 - If a drag rises from left to right, whichever way it was drawn, no note that begins along it is
   lower than an earlier one, unless a pin lies between them or is one of them.
-- Erase clears just what it sweeps. Bend moves the line under an unpinned note as far as the pen
-  moved, up to the sky's edge. The line beside it moves no farther, and only within three eighth
-  notes.
+- Erase clears just the part of the line that it sweeps.
+- Bend moves the line under an unpinned note as far as the pen moved, up to the sky's edge. The line
+  beside it moves no farther, and only within three eighth notes.
 - A bend that begins on any part of a pinned note changes nothing.
 - Draw, Bend, Pin and Erase never move the line under a pin.
 - Pin pins or frees just the notes that it sweeps, and moves none.
@@ -81,13 +81,13 @@ tunes that keep them, and that there's no way round it. The rest are proved of t
 
 **Copying a bar**
 
-- A copy has just its original's notes, at the same pitches, places and lengths, and its breaths,
-  line and chord. A note is pinned just if its original is, or if it was already pinned there.
+- When it's made, a copy has exactly its original's notes, breaths, line and chord. Its pins are the
+  original's, and any that were there already.
 - The original doesn't change, and nor does any pinned note or the line beneath one. The other bars
   keep their line and chords, and gain no pins.
 - If the other bars can all keep their notes, they do.
-- A copy is refused only if no tune at all could keep the rules, the limits and the first two points
-  above.
+- A copy is refused only if it would change a pinned note or the line beneath one, or if no choice
+  of the other bars' unpinned notes could join it up within the rules.
 
 **Changes**
 
@@ -101,9 +101,12 @@ tunes that keep them, and that there's no way round it. The rest are proved of t
 
 **The choice of pitches**
 
-- For a given rhythm, no pitches that keep the rules cost less than those that the search finds.
-- On beats 1 and 3, a chord note costs less than any other note, if it's as near the line or less
-  than a key from it. That leaves out a note that would rather keep the pitch it had.
+The page gives each pitch and each step a cost, and searches for the tune with the lowest total.
+
+- For a given rhythm, the search finds the cheapest pitches that keep the rules.
+- On beats 1 and 3, a chord note costs less than a note outside the chord, if it's at least as near
+  the line, or less than a key from it. The exception is a pitch that the note already had before a
+  change elsewhere, which may cost less still.
 - A step to the next key costs less than any leap.
 
 **What leaves the page**
@@ -116,9 +119,13 @@ tunes that keep them, and that there's no way round it. The rest are proved of t
 
 ### Where the proofs stop
 
+- **Only a pin is sure to keep a note.** Draw, Bend and Erase may change unpinned notes in any bar,
+  however far from the stroke. So may a copy that the other bars have to give way to. An earlier
+  copy can stop matching its original that way, so pin both to keep a repeat (REVIEWS.md, bug 1).
 - The line is read once for each eighth note, so a smaller wiggle is neither shown nor sung.
-- They cover the plain functions in rules/ and formats/. That the page calls those with what you
-  did, and shows their answers, is tested.
+- How wide each named leap is, such as a fifth, is only tested.
+- The proofs cover the plain functions in rules/ and formats/. That the page calls those with what
+  you did, and shows, plays and saves their answers, is tested.
 - They say nothing of a call that panics. That composing and copying never do is tested, on
   generated lines.
 - No claim says that a note aims for the line's height, or that the tune takes the search's pitches.

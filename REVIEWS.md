@@ -59,3 +59,75 @@ These are gaps that README.md or a claim allows, and each was seen.
 - **Choosing an instrument in a second tab empties the first tab's Undo,** though no note changed.
 - **A crash loses the latest work.** A tune that was made two seconds before Chromium was killed was
   gone when it reopened.
+
+## 2027-01-08, of e805c4f
+
+A second look, where the review above didn't go. The code is the same, so its bugs are still open.
+
+**Tried** in Chromium, by mouse, keys and emulated touch. Except as listed below, these held:
+
+- 256 bends, eight on each note of the opening tune. None moved its note the wrong way.
+- Pin's sweeps, pins under a new voice, the range's thumbs, and a range of one note.
+- Strokes at a hand's speed, also with the processor slowed. A second finger, a release outside the
+  sky, and Escape.
+- Editing a shared tune after a flood of tempo changes, and then a reload, Back or Keep it. Blocked
+  storage, and going Back to a cached page after another tab had saved.
+- Four and a half minutes of play, with no growth in memory or load. Sound that's slow to wake.
+- MIDI and WAV files of three other tunes, in the Canyon, Moor and Peaks, checked note by note.
+- Sixteen widths from 320 to 1,040 pixels, a phone on its side, dark mode, and what the sliders and
+  the pen give a screen reader.
+
+Nothing was judged by ear, or tried on a real phone or screen reader.
+
+### Bugs
+
+Each begins on a fresh page. None loses saved work.
+
+3. **While the tune plays on a narrow screen, a menu that was opened by keyboard slides out of
+   sight.**
+   - **Input:** At 320 pixels wide, press Space to play. Tab to bar 2's chord, press Enter, and wait
+     ten seconds.
+   - **Right answer:** The menu stays in view, so that you can choose from it. The ticket says that
+     copying works by keyboard and fits a phone, with every choice in reach, and has copies made
+     while the tune plays.
+   - **What it did:** The picture followed the glider and took the open menu with it. The menu was
+     wholly off the screen for about nine seconds of each eighteen-second loop, and Down didn't
+     bring it back. It still had the focus, so 8 and Enter copied over bar 8 from a menu that
+     couldn't be seen.
+   - **Also seen:** At 640 pixels, which is a laptop zoomed to 200%, the keyboard's pen slides off
+     the screen in the same way while it's up.
+4. **Sweeping again with Pin doesn't free the notes, if the sweep begins on a breath.**
+   - **Input:** With Pin, sweep from the breath that ends bar 2 to the breath that ends bar 4, which
+     is the plain way to take in the second phrase. Then make the same sweep again.
+   - **Right answer:** Its nine notes are pinned, and then freed. Pin's hint says "Tap or sweep
+     notes to keep them. Do it again to free them."
+   - **What it did:** All nine stayed pinned, after a third sweep too, and the page said nothing. So
+     did the last phrase's seven, swept leftward from the end of bar 8. A sweep that begins on a
+     note does free them.
+5. **On a slow device with a wide range, the line isn't the one that was drawn.** This needs both.
+   - **Input:** Set the range to C2–C6, and slow the processor four times in Chromium's tools. In
+     three seconds, draw six equal waves over bars 1 to 6, with a crest near A5 at the start of each
+     bar and a dip near F3 in its middle.
+   - **Right answer:** Six equal waves, however late they're shown. README.md says that Draw puts
+     the line where the pen passed the middle of each eighth note.
+   - **What it did:** In three tries the line missed the pen's path by up to 6, 7 and 8 rows, and
+     differently each time. Once bar 3's crest was cut off, and the bar began on a half A4, an octave
+     under the A5 that the stroke gives at full speed. The browser had delivered all 361 of the
+     pen's points, in 17 or 18 batches. At full speed, or in the Mezzo's range, it missed by less
+     than a row.
+
+### For the owner to decide
+
+Each was seen, and neither SPEC.md nor README.md settles it, except where that's said.
+
+- **A new voice parts a pin from its line.** Pin the first C4 and choose Tenor. The line stays five
+  rows below the pin, and bar 1 becomes five C4s. Drawing can't mend it, since a pin holds its line.
+  With bar 2's D4 pinned instead, a rising drag from the middle of bar 1 straight through that very
+  note gives B3 E4 D4 E4, which falls. In Mezzo it doesn't. README.md allows a fall beside a pin,
+  but should the line move to the pin's new row?
+- **A screen reader isn't told heights.** The range's thumbs give "12" and "23", for A3 and E5. Up
+  and Down move the lifted pen without a word, so there's no telling what row a stroke begins on.
+- **A faster tempo doesn't shorten a note that has begun.** At 60 bpm, play from bar 8 and go at once
+  to 160. Its long C4 sounds on beneath the next four notes.
+- **Repeated refusals pile up over the sky on a phone.** At 360 by 640 pixels, three taps of Split on
+  an eighth leave three copies of one message over the lowest rows and the chords.

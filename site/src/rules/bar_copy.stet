@@ -4,6 +4,7 @@ import ./limits { Limits }
 import ./line { Bar, Line, bar_count, slot_count, slots_per_bar }
 import ./note { Note }
 import ./song { Song }
+import ./spread { spreads_from }
 import ./style { Style }
 import ./tune { Tune, fills_line, fits_line, keeps_rules }
 
@@ -38,6 +39,10 @@ pub fn copy_bar(song: Song, from: Bar, to: Bar) -> Outcome {
     every note in after.pins() {
       note.start / slots_per_bar == to or song.tune.notes.has(note)
     }
+  }
+
+  claim if result is :copied(after) {
+    spreads_from(to * slots_per_bar, (to + 1) * slots_per_bar, song.tune, after.tune)
   }
 
   // Nobody is told to unpin a note in a bar that has no pin.

@@ -5,6 +5,7 @@ import ./compose { compose, has_pins, is_same_outside, refit_bar }
 import ./limits { Limits, Voice }
 import ./line { Bar, Line, slot_count }
 import ./note { Note }
+import ./spread { spreads_from_line }
 import ./style { Landscape, Style }
 import ./tune { Tune }
 import ./variation { next_variation }
@@ -46,6 +47,7 @@ pub fn Song.redrawn(self, drawn: Line) -> Song? {
   claim if @pins().is_empty() { result is not none }
   claim if result is some(after) { keeps_pins(self, after) }
   claim if result is some(after) { after.tune.limits == @tune.limits and after.style == @style }
+  claim if result is some(after) { spreads_from_line(@tune, after.tune) }
 
   claim if result is some(after) {
     every slot in 0..slot_count { @is_pinned_at(slot) or after.tune.line[slot] == drawn[slot] }

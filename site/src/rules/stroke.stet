@@ -1,6 +1,7 @@
 // One press and drag of the pen, and what it does to a song.
 import ./line { Height, Line, Slot, max_height, slot_count }
 import ./song { Song, keeps_pins }
+import ./spread { spreads_from_line }
 import ./tune { Tune, rising_stretch_never_falls }
 
 part proofs/stroke
@@ -110,6 +111,7 @@ pub fn Stroke.pulls_on_pin(self, song: Song) -> Bool {
 // The song as it would be if the pen were lifted now, or none if its pins don't allow that.
 pub fn Stroke.applied_to(self, song: Song) -> Song? {
   claim if @tool != :pin and result is some(after) { keeps_pins(song, after) }
+  claim if @tool != :pin and result is some(after) { spreads_from_line(song.tune, after.tune) }
   claim if result is some(after) {
     after.style == song.style and after.tune.limits == song.tune.limits
   }

@@ -93,6 +93,9 @@ tunes that keep them, and that there's no way round it. The rest are proved of t
 
 - Redrawing leaves each pinned note's pitch, place and length untouched. So do bending, erasing, a
   new take, and changing the chords, the rhythm or the limits.
+- A stroke or a copy spreads only from note to note. Going outward from the stretch that was
+  redrawn, once a note stays as it was, so does every note beyond it. The last note and the first
+  are neighbors while the leap between them is limited.
 - Changing one hill's chord changes only the pitches of that bar's unpinned notes. Every note keeps
   its place and length, and the line stays.
 - A new line or new limits are refused only if no tune at all, in any rhythm, could keep the rules,
@@ -119,9 +122,8 @@ The page gives each pitch and each step a cost, and searches for the tune with t
 
 ### Where the proofs stop
 
-- **Only a pin is sure to keep a note.** Draw, Bend and Erase may change unpinned notes in any bar,
-  however far from the stroke. So may a copy that the other bars have to give way to. An earlier
-  copy can stop matching its original that way, so pin both to keep a repeat (REVIEWS.md, bug 1).
+- **Only a pin is sure to keep a note.** Nothing limits how long a run of changed notes beside a
+  stroke or a copy can be, so pin both bars to be sure of keeping a repeat.
 - The line is read once for each eighth note, so a smaller wiggle is neither shown nor sung.
 - How wide each named leap is, such as a fifth, is only tested.
 - The proofs cover the plain functions in rules/ and formats/. That the page calls those with what
@@ -193,7 +195,9 @@ The page gives each pitch and each step a cost, and searches for the tune with t
 - **A hill's menu** has its chords, and then the bars to copy to. Typing a bar's number goes to it.
   Up still opens the menu at its last chord.
 - **New take** tries 30 variations. If they all sound the same, it says that none turned up.
-- **Unpinned notes outside a stroke** prefer to stay, but may move to suit it.
+- **Unpinned notes beside a stroke** prefer to stay, but may move to suit it. The stretch that was
+  redrawn is a copy's bar, or runs from the first place where the line changed to the last. A note
+  at its edge that stays stops the change too, unless its old step is against the new line.
 - **A link** never replaces your saved tune unless you choose to keep it. Until then, your changes
   to it are in the page's address, so a reload keeps them and Back returns to them.
 - **A crash of the browser** may lose the last minute's changes.

@@ -4,7 +4,7 @@ import ./limits { Limits }
 import ./line { Bar, Line, bar_count, slot_count, slots_per_bar }
 import ./note { Note }
 import ./song { Song }
-import ./spread { spreads_from }
+import ./spread { confined, only_puts_back, spreads_from }
 import ./style { Style }
 import ./tune { Tune, fills_line, fits_line, keeps_rules }
 
@@ -73,7 +73,9 @@ pub fn copy_bar(song: Song, from: Bar, to: Bar) -> Outcome {
   style.chords[to] = style.chords[from]
   limits = song.tune.limits
   if Tune.checked(limits, line, notes) is some(tune) { return :copied(Song { tune, style }) }
-  tune = refitted_around(from, to, limits, line, style, notes) else return :cannot_join
+  fitted = refitted_around(from, to, limits, line, style, notes) else return :cannot_join
+  tune = confined(to * slots_per_bar, (to + 1) * slots_per_bar, song.tune, fitted)
+  proof copy_is_still_there(song, from, to, fitted, tune)
   :copied(Song { tune, style })
 }
 

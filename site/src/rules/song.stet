@@ -5,7 +5,7 @@ import ./compose { compose, has_pins, is_same_outside, refit_bar }
 import ./limits { Limits, Voice }
 import ./line { Bar, Line, slot_count }
 import ./note { Note }
-import ./spread { spreads_from_line }
+import ./spread { confined, spreads_from_line }
 import ./style { Landscape, Style }
 import ./tune { Tune }
 import ./variation { next_variation }
@@ -54,9 +54,12 @@ pub fn Song.redrawn(self, drawn: Line) -> Song? {
   }
 
   line = @around_pins(drawn)
-  if line == @tune.line { return self }
+  changed = List.filled_by(slot_count, slot => line[slot] != @tune.line[slot])
+  (some(first), some(last)) =
+    (changed.find(true), changed.find_last_where(it => it)) else return self
   kept = @tune.notes.filter(note => note.is_pinned or is_same_around(note, @tune.line, line))
-  Song { tune: try compose(@tune.limits, line, @style, kept), style: @style }
+  fitted = try compose(@tune.limits, line, @style, kept)
+  Song { tune: confined(first, last + 1, @tune, fitted), style: @style }
 }
 
 // A pin holds the line beneath it too. Otherwise a new line could rise where two pins fall.

@@ -1,6 +1,102 @@
 // How far a change reaches. It spreads from note to note, and stops at the first one that stays.
 import ./line { Line, slot_count, slots_per_bar }
-import ./tune { Tune }
+import ./note { Note }
+import ./tune { Tune, climbs_to, fills_line, fits_line, keeps_rules, moves_with, sinks_to }
+
+part proofs/spread
+
+// `fitted` was composed afresh, for a change to the slots from `from` up to `to`. This puts back
+// the old notes that lie beyond the nearest one to have stayed, on each side.
+pub fn confined(from: Int, to: Int, before: Tune, fitted: Tune) -> Tune {
+  proved require 0 <= from < to <= slot_count and fitted.limits == before.limits
+  proved require differs_only_in(from, to, before.line, fitted.line)
+  claim never panics
+  claim result.limits == fitted.limits and result.line == fitted.line
+  claim spreads_from(from, to, before, result)
+  claim only_puts_back(from, to, before, fitted, result)
+
+  behind = before.notes.filter(note => stops_behind(note, from, before, fitted))
+  ahead = before.notes.filter(note => stops_ahead(note, to, before, fitted))
+  prove every note in before.notes {
+    if fitted.notes.has(note) {
+      (note.end() > from or behind.has(note)) and (note.start < to or ahead.has(note))
+    }
+  } by {
+    far_notes_stop(from, to, before, fitted, note)
+  }
+
+  prove is_ordered(behind) and is_ordered(ahead)
+
+  // If nothing stops it on one side, it goes on round the loop, and comes in from the other end.
+  if fitted.limits_leap_back() and behind.is_empty() != ahead.is_empty() {
+    stops = if behind.is_empty() { ahead } else { behind }
+    (first, last) = (stops[0], stops[stops.size - 1])
+    prove every note in stops { first.start <= note.start <= last.start }
+    notes = spliced(fitted.notes, before.notes, first.start, last.start)
+    proof ends_can_change(from, to, before, fitted, first, last, notes)
+    tune = with_notes(fitted, notes)
+    proof ends_are_reached(from, to, before, fitted, first, last, tune)
+    proof notes_are_apart(fitted, first)
+    proof notes_are_apart(fitted, last)
+    proof notes_are_apart(before, first)
+    proof notes_are_apart(before, last)
+    prove every note in fitted.notes {
+      if from <= note.start < to { note.start <= first.start or last.start <= note.start }
+    }
+
+    return tune
+  }
+
+  (left, right) = (behind.last()?.start else 0, ahead.first()?.start else slot_count)
+  prove every note in behind { note.start <= left }
+  prove every note in ahead { right <= note.start }
+  notes = spliced(before.notes, fitted.notes, left, right)
+  proof middle_can_change(from, to, before, fitted, behind.last(), ahead.first(), notes)
+  tune = with_notes(fitted, notes)
+  proof middle_is_reached(from, to, before, fitted, left, right, tune)
+  tune
+}
+
+fn with_notes(tune: Tune, notes: [Note]) -> Tune {
+  proved require keeps_rules(tune.limits, tune.line, notes)
+  claim never panics
+  claim result.limits == tune.limits and result.line == tune.line and result.notes == notes
+
+  Tune.checked(tune.limits, tune.line, notes) else panic("they're proved to keep the rules")
+}
+
+// A note at the very edge of the stretch stops a change too, if the new line allows its old step.
+fn stops_behind(note: Note, from: Int, before: Tune, fitted: Tune) -> Bool {
+  note.start <= from
+    and fitted.notes.has(note)
+    and before.notes.all(other => moves_with(fitted.line, other, note))
+}
+
+fn stops_ahead(note: Note, to: Int, before: Tune, fitted: Tune) -> Bool {
+  to <= note.end()
+    and fitted.notes.has(note)
+    and before.notes.all(other => moves_with(fitted.line, note, other))
+}
+
+// The notes of `inner` that begin from `from` up to `to`, and those of `outer` everywhere else.
+fn spliced(outer: [Note], inner: [Note], from: Int, to: Int) -> List<Note> {
+  claim if from <= to { is_spliced(outer, inner, from, to, result) }
+  claim if from <= to and is_ordered(outer) and is_ordered(inner) { is_ordered(result) }
+
+  outer.filter(note => note.start < from)
+    + inner.filter(note => from <= note.start < to)
+    + outer.filter(note => to <= note.start)
+}
+
+// `after` is `fitted`, except for old notes that are back in their places outside the stretch.
+pub spec fn only_puts_back(from: Int, to: Int, before: Tune, fitted: Tune, after: Tune) -> Bool {
+  (every note in fitted.notes {
+    if before.notes.has(note) or from <= note.start < to { after.notes.has(note) }
+  })
+    and (every note in after.notes {
+      fitted.notes.has(note) or (before.notes.has(note) and not (from <= note.start < to))
+    })
+}
 
 // That holds for every stretch that takes in all of the line's changes, however tightly.
 pub spec fn spreads_from_line(before: Tune, after: Tune) -> Bool {

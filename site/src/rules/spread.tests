@@ -1,7 +1,7 @@
 import ./bar_copy { copy_bar }
 import ./flights { random_flight }
 import ./limits { Limits }
-import ./line { Bar, Height, Slot }
+import ./line { Bar, Height, Slot, empty_line }
 import ./note { Note }
 import ./song { Song }
 import ./stroke { LineTool, Point, dragged, middle_tick }
@@ -74,4 +74,45 @@ test "no stroke or copy changes a note beyond one that stayed, however the tune 
   // Under another style's chords, many of the notes would rather be somewhere else.
   var song = Song { ..fitted, style: manner }
   for step in steps { song = checked_step(song, step) }
+}
+
+// A whole note over a level line in each bar, with a digit for its key and one for its height.
+fn whole_notes(keys: Str, covers_repeat: Bool, heights: Str) -> Tune {
+  var line = empty_line
+  for bar in 0..8 {
+    line[8 * bar..8 * bar + 8].fill(100 * Int(heights[bar] - '0'))
+  }
+
+  notes = List.filled_by(8, bar => {
+    Note { start: 8 * bar, length: :whole, pitch: 13 + Int(keys[bar] - '0') }
+  })
+
+  Tune.checked(Limits { low: 14, high: 22, leap: :octave, covers_repeat }, line, notes)
+    else panic("not a tune")
+}
+
+// The line zigzags, so that any low note can follow any high one.
+fn confined_to(bar: Bar, fitted: Str, covers_repeat: Bool = true) -> Text {
+  before = whole_notes("15151515", covers_repeat, "15151515")
+  after = confined(8 * bar, 8 * bar + 8, before, whole_notes(fitted, covers_repeat, "15151515"))
+  after.notes.map(it => "{it.pitch - 13}").join("")
+}
+
+test "notes beside a change move, as far as the first one that stays" {
+  expect confined_to(3, "25262616") == "15262615"
+  expect confined_to(3, "26262626") == "26262626"
+}
+
+test "a change goes round the loop only while the leap back is limited" {
+  expect confined_to(0, "26161526") == "26151526"
+  expect confined_to(0, "26161526", covers_repeat: false) == "26151515"
+  expect confined_to(7, "26161526") == "26151526"
+  expect confined_to(7, "26161526", covers_repeat: false) == "15151526"
+}
+
+test "a note at the stretch's edge stops a change, unless its old step is now against the line" {
+  expect confined_to(3, "26252626") == "15151515"
+  before = whole_notes("15151515", true, "15151515")
+  sunk = whole_notes("15555615", true, "15111515")
+  expect confined(24, 32, before, sunk) == sunk
 }

@@ -137,7 +137,7 @@ fn covers_line(line: Line, notes: [Note]) -> Bool {
   true
 }
 
-fn moves_with(line: Line, before: Note, after: Note) -> Bool {
+pub fn moves_with(line: Line, before: Note, after: Note) -> Bool {
   if before.end() != after.start or before.pitch == after.pitch { return true }
   heading(line, before.start, after.start) == if after.pitch < before.pitch { :down } else { :up }
 }
@@ -164,14 +164,18 @@ fn all_neighbors(notes: [Note], agree: pure fn(Note, Note) -> Bool) -> Bool {
 
 pub fn Tune.note_at(self, slot: Int) -> Note? { @notes.first_where(note => note.covers(slot)) }
 
+// Whether the leap from the last note back to the first is limited.
+pub fn Tune.limits_leap_back(self) -> Bool {
+  (some(first), some(last)) = (@notes.first(), @notes.last()) else return false
+  @limits.covers_repeat and closes_loop(first.start, last.end())
+}
+
 // Whether the line ends so far from its start that the leap limit pulls the notes away from it.
 pub fn Tune.is_held_by_repeat(self) -> Bool {
   (some(first), some(last)) = (@notes.first(), @notes.last()) else return false
   (some(from), some(to)) = (@line[last.start], @line[first.start]) else return false
   gap = (from - to).abs() * semitones_between(@limits.low, @limits.high) / max_height
-  @limits.covers_repeat
-    and closes_loop(first.start, last.end())
-    and gap > @limits.leap.semitones + 1
+  @limits_leap_back() and gap > @limits.leap.semitones + 1
 }
 
 // The type's claim speaks of neighboring notes. This is the brief's wording: however long a

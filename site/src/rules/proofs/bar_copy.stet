@@ -85,3 +85,11 @@ proof fn bar_comes_back(notes: [Note], bar: Bar, fitted: Tune, freed: [Note]) {
 
   prove every note in fitted.notes { fitted.line[note.start] is not none }
 }
+
+// Putting back old notes touches neither the copy nor its original, nor any pin.
+proof fn copy_is_still_there(song: Song, from: Bar, to: Bar, fitted: Tune, tune: Tune) {
+  require has_copy(song, from, to, fitted)
+  require tune.limits == fitted.limits and tune.line == fitted.line
+  require only_puts_back(to * slots_per_bar, (to + 1) * slots_per_bar, song.tune, fitted, tune)
+  claim has_copy(song, from, to, tune)
+}

@@ -17,14 +17,7 @@ pub fn confined(from: Int, to: Int, before: Tune, fitted: Tune) -> Tune {
 
   behind = before.notes.filter(note => stops_behind(note, from, before, fitted))
   ahead = before.notes.filter(note => stops_ahead(note, to, before, fitted))
-  prove every note in before.notes {
-    if fitted.notes.has(note) {
-      (note.end() > from or behind.has(note)) and (note.start < to or ahead.has(note))
-    }
-  } by {
-    far_notes_stop(from, to, before, fitted, note)
-  }
-
+  proof far_notes_stop(from, to, before, fitted)
   prove is_ordered(behind) and is_ordered(ahead)
 
   // If nothing stops it on one side, it goes on round the loop, and comes in from the other end.
@@ -36,14 +29,6 @@ pub fn confined(from: Int, to: Int, before: Tune, fitted: Tune) -> Tune {
     proof ends_can_change(from, to, before, fitted, first, last, notes)
     tune = with_notes(fitted, notes)
     proof ends_are_reached(from, to, before, fitted, first, last, tune)
-    proof notes_are_apart(fitted, first)
-    proof notes_are_apart(fitted, last)
-    proof notes_are_apart(before, first)
-    proof notes_are_apart(before, last)
-    prove every note in fitted.notes {
-      if from <= note.start < to { note.start <= first.start or last.start <= note.start }
-    }
-
     return tune
   }
 

@@ -68,7 +68,6 @@ proof fn neighbors_follow(tune: Tune, note: Note, next: Note) {
   (some(i), some(j)) = (tune.notes.find(note), tune.notes.find(next)) else return
   prove i < j
   prove tune.line[tune.notes[i + 1].start] is not none
-  prove j == i + 1
 }
 
 proof fn ends_meet(tune: Tune, first: Note, last: Note) {
@@ -77,17 +76,6 @@ proof fn ends_meet(tune: Tune, first: Note, last: Note) {
 
   notes_are_apart(tune, tune.notes[0])
   notes_are_apart(tune, tune.notes[tune.notes.size - 1])
-}
-
-proof fn joint_cuts(at: Int, one: Tune, other: Tune) {
-  require is_joint(at, one, other)
-  claim every note in one.notes { at <= note.start or note.end() <= at }
-  claim every note in other.notes { at <= note.start or note.end() <= at }
-
-  if one.notes.first_where(note => note.start == at and other.notes.has(note)) is some(shared) {
-    notes_are_apart(one, shared)
-    notes_are_apart(other, shared)
-  }
 }
 
 proof fn splice_keeps_time(
@@ -108,8 +96,6 @@ proof fn splice_keeps_time(
   claim fits_line(notes, line)
   claim fills_line(notes, line)
 
-  joint_cuts(from, outer, inner)
-  joint_cuts(to, outer, inner)
   prove every note in outer.notes {
     every other in outer.notes { other.start <= note.start or note.end() <= other.start }
   }
@@ -119,12 +105,7 @@ proof fn splice_keeps_time(
   }
 }
 
-proof fn gap_is_silent(notes: [Note], line: Line, index: Int) {
-  require fits_line(notes, line) and fills_line(notes, line) and 1 <= index < notes.size
-  claim is_next(line, notes[index - 1], notes[index])
-}
-
-// A step that the two tunes' lines have no quarrel over.
+// One of the old tune's steps, which lies clear of the stretch or which the new line still allows.
 spec fn is_old_step(from: Int, to: Int, before: Tune, line: Line, note: Note, next: Note) -> Bool {
   before.notes.has(note)
     and before.notes.has(next)
@@ -140,11 +121,8 @@ proof fn step_follows(from: Int, to: Int, before: Tune, fitted: Tune, note: Note
     or is_old_step(from, to, before, fitted.line, note, next)
   claim can_follow(fitted, note, next)
 
-  if fitted.notes.has(note) and fitted.notes.has(next) {
-    neighbors_follow(fitted, note, next)
-  } else {
-    neighbors_follow(before, note, next)
-  }
+  is_fitted = fitted.notes.has(note) and fitted.notes.has(next)
+  neighbors_follow(if is_fitted { fitted } else { before }, note, next)
 }
 
 spec fn has_known_steps(from: Int, to: Int, before: Tune, fitted: Tune, notes: [Note]) -> Bool {
@@ -179,7 +157,6 @@ proof fn known_steps_keep_rules(from: Int, to: Int, before: Tune, fitted: Tune, 
   claim keeps_rules(fitted.limits, fitted.line, notes)
 
   prove every i in 1..notes.size { can_follow(fitted, notes[i - 1], notes[i]) } by {
-    gap_is_silent(notes, fitted.line, i)
     step_follows(from, to, before, fitted, notes[i - 1], notes[i])
   }
 
@@ -230,19 +207,14 @@ proof fn middle_can_change(
 
   claim keeps_rules(fitted.limits, fitted.line, notes)
 
-  if behind is some(stop) {
-    notes_are_apart(before, stop)
-    notes_are_apart(fitted, stop)
-  }
+  if behind is some(stop) { notes_are_apart(before, stop) }
 
   if ahead is some(stop) {
     notes_are_apart(before, stop)
     notes_are_apart(fitted, stop)
   }
 
-  prove left <= right
   splice_keeps_time(before, fitted, left, right, fitted.line, notes)
-  prove has_known_steps(from, to, before, fitted, notes)
   prove has_known_ends(before, fitted, notes)
   known_steps_keep_rules(from, to, before, fitted, notes)
 }
@@ -267,32 +239,26 @@ proof fn ends_can_change(
   claim keeps_rules(fitted.limits, fitted.line, notes)
 
   notes_are_apart(before, first)
-  notes_are_apart(fitted, first)
   notes_are_apart(before, last)
   notes_are_apart(fitted, last)
   splice_keeps_time(fitted, before, first.start, last.start, fitted.line, notes)
-  prove has_known_steps(from, to, before, fitted, notes)
-  prove has_known_ends(before, fitted, notes)
   known_steps_keep_rules(from, to, before, fitted, notes)
 }
 
 // Beyond the stretch's edge the line is as it was, so any note that stays there stops the change.
-proof fn far_notes_stop(from: Int, to: Int, before: Tune, fitted: Tune, note: Note) {
+proof fn far_notes_stop(from: Int, to: Int, before: Tune, fitted: Tune) {
   require differs_only_in(from, to, before.line, fitted.line)
-  require before.notes.has(note) and fitted.notes.has(note)
-  claim if note.end() <= from { stops_behind(note, from, before, fitted) }
-  claim if to <= note.start { stops_ahead(note, to, before, fitted) }
-
-  prove every other in before.notes {
-    if other.end() == note.start { steps_with(before.line, other, note) }
-  } by {
-    neighbors_follow(before, other, note)
+  claim every note in before.notes {
+    if fitted.notes.has(note) {
+      (from < note.end() or stops_behind(note, from, before, fitted))
+        and (note.start < to or stops_ahead(note, to, before, fitted))
+    }
   }
 
-  prove every other in before.notes {
-    if note.end() == other.start { steps_with(before.line, note, other) }
+  prove every note in before.notes {
+    every next in before.notes { steps_with(before.line, note, next) }
   } by {
-    neighbors_follow(before, note, other)
+    if note.end() == next.start { neighbors_follow(before, note, next) }
   }
 }
 
@@ -315,13 +281,6 @@ proof fn middle_is_reached(
   }
 
   claim spreads_from(from, to, before, after)
-
-  prove every note in before.notes {
-    if left <= note.start < right {
-      (note.start < to or none_stay(to, note.start, before, after))
-        and (note.end() > from or none_stay(note.end(), from, before, after))
-    }
-  }
 }
 
 // All the notes that stayed are on one side, from `first` to `last`.
@@ -336,7 +295,8 @@ proof fn ends_are_reached(
 ) {
   require is_spliced(fitted.notes, before.notes, first.start, last.start, after.notes)
   require are_ends_neighbors(after) and from < to
-  require before.notes.has(first) and before.notes.has(last) and fitted.notes.has(last)
+  require before.notes.has(first) and before.notes.has(last)
+  require fitted.notes.has(first) and fitted.notes.has(last)
   require to <= first.end() or last.start <= from
   require every note in before.notes {
     if fitted.notes.has(note) and (note.end() <= from or to <= note.start) {
@@ -345,30 +305,8 @@ proof fn ends_are_reached(
   }
 
   claim spreads_from(from, to, before, after)
+  claim only_puts_back(from, to, before, fitted, after)
 
+  notes_are_apart(fitted, first)
   notes_are_apart(before, first)
-  notes_are_apart(before, last)
-  prove every note in before.notes {
-    if note.end() <= from or to <= note.start {
-      after.notes.has(note) == (first.start <= note.start <= last.start)
-    }
-  }
-
-  prove every note in before.notes {
-    if not after.notes.has(note) and to <= note.start {
-      none_stay(to, note.start, before, after)
-        or (none_stay(0, from, before, after) and none_stay(note.end(), slot_count, before, after))
-    }
-  } by {
-    cases to <= first.end()
-  }
-
-  prove every note in before.notes {
-    if not after.notes.has(note) and note.end() <= from {
-      none_stay(note.end(), from, before, after)
-        or (none_stay(to, slot_count, before, after) and none_stay(0, note.start, before, after))
-    }
-  } by {
-    cases to <= first.end()
-  }
 }

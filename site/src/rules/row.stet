@@ -23,6 +23,11 @@ pub fn Row.height(self) -> Height {
   max_height * above / out_of
 }
 
+pub spec fn is_on_row(height: Height, pitch: Pitch, limits: Limits) -> Bool {
+  if limits.low == limits.high { return height == max_height / 2 }
+  height == max_height * (pitch - limits.low) / (limits.high - limits.low)
+}
+
 // The row of another range that's nearest this one's place in the sky, or the upper on a tie.
 pub fn Row.nearest_in(self, limits: Limits) -> Row {
   claim result.limits == limits

@@ -5,6 +5,7 @@ import ./compose { compose, has_pins, is_same_outside, refit_bar }
 import ./limits { Limits, Voice }
 import ./line { Bar, Line, slot_count }
 import ./note { Note }
+import ./row { is_on_row }
 import ./spread { confined, spreads_from_line }
 import ./style { Landscape, Style }
 import ./tune { Tune }
@@ -110,13 +111,30 @@ pub fn Song.with_chord(self, bar: Bar, chord: Chord) -> Song? {
   Song { tune: try refit_bar(@tune, style, bar), style }
 }
 
+// In a new range, the line beneath each pin lies level on that pin's row. All the rest of it stays.
+spec fn Song.is_line_for(self, limits: Limits, line: Line) -> Bool {
+  if limits.low == @tune.limits.low and limits.high == @tune.limits.high {
+    return line == @tune.line
+  }
+
+  every slot in 0..slot_count {
+    (@is_pinned_at(slot) or line[slot] == @tune.line[slot]) and every note in @tune.notes {
+      if note.is_pinned and note.covers(slot) {
+        line[slot] is some(height) and is_on_row(height, note.pitch, limits)
+      }
+    }
+  }
+}
+
 pub fn Song.with_limits(self, limits: Limits) -> Song? {
-  claim (result is not none) == @has_tune_for(limits, @tune.line)
+  claim if result is some(after) { @is_line_for(limits, after.tune.line) }
+  claim every line: Line {
+    if @is_line_for(limits, line) and @has_tune_for(limits, line) { result is not none }
+  }
+
   claim if @pins().is_empty() { result is not none }
   claim if result is some(after) { keeps_pins(self, after) }
-  claim if result is some(after) {
-    after.style == @style and after.tune.limits == limits and after.tune.line == @tune.line
-  }
+  claim if result is some(after) { after.style == @style and after.tune.limits == limits }
 
   if limits == @tune.limits { return self }
   Song { tune: try compose(limits, @tune.line, @style, @pins()), style: @style }

@@ -1,4 +1,6 @@
 import ./flights { random_flight }
+import ./helpers { can_be_sung }
+import ./limits { Leap }
 import ./line { Height, Slot, empty_line }
 import ./pitch { pitch_name }
 
@@ -42,6 +44,35 @@ test "a line that can't join two pins is refused" {
 test "a range that leaves out a pin is refused" {
   expect scale().with_pins(7, 7, true).with_limits(Limits { ..octave, high: 20 }) is none
   expect scale().with_pins(6, 6, true).with_limits(Limits { ..octave, high: 20 }) is not none
+}
+
+type Margin = Int where 0 <= it <= 4
+
+test "in any new range each pin's line is on its row, and it's refused just if that can't be sung" (
+  seed: u64,
+  pinned: [Slot; 3],
+  margins: [Margin; 2],
+  leap: Leap,
+) {
+  set_time_limit(120s)
+  var song = song_of(random_flight(seed), within: Limits { ..octave, leap: :fifth })
+  for slot in pinned { song = song.with_pins(slot, slot, true) }
+
+  // The range only just takes in the pins, or has a few keys to spare.
+  keys = song.pins().map(it => it.pitch)
+  (low, high) = ((keys.min() else 14) - margins[0], (keys.max() else 14) + margins[1])
+  within = Limits { low, high, leap }
+  var wanted = copy song.tune.line
+  for pin in song.pins() {
+    if (low, high) == (14, 21) { break }
+    level = if low == high { 500 } else { 1000 * (pin.pitch - low) / (high - low) }
+    wanted[pin.start..pin.end()].fill(level)
+  }
+
+  match song.with_limits(within) {
+    some(after) => expect after.tune.line == wanted and after.pins() == song.pins()
+    none => expect not can_be_sung(within, wanted, song.pins())
+  }
 }
 
 test "a bar takes extra notes if that's the only way to reach a pin" {

@@ -4,7 +4,7 @@ import ./limits { Limits }
 import ./line { Height, Line, max_height, slot_count, slots_per_bar }
 import ./note { Length, Note }
 import ./pitch { Pitch }
-import ./row { Row }
+import ./row { Row, is_on_row }
 import ./song { Song }
 import ./tune { Tune, fits_line, fills_line, follows_line, limits_leaps, stays_in_range }
 
@@ -131,11 +131,6 @@ spec fn has_followed(drawn: Line, tune: Tune, first: Int, last: Int) -> Bool {
         moves_no_farther(drawn, tune.line, other)
       }
     }
-}
-
-spec fn is_on_row(height: Height, pitch: Pitch, limits: Limits) -> Bool {
-  if limits.low == limits.high { return height == max_height / 2 }
-  height == max_height * (pitch - limits.low) / (limits.high - limits.low)
 }
 
 table parts_of(length: Length) -> (Length, Length)? {

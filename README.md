@@ -98,9 +98,11 @@ tunes that keep them, and that there's no way round it. The rest are proved of t
   are neighbors while the leap between them is limited.
 - Changing one hill's chord changes only the pitches of that bar's unpinned notes. Every note keeps
   its place and length, and the line stays.
-- A new line or new limits are refused only if no tune at all, in any rhythm, could keep the rules,
-  the pins and the line under them. With nothing pinned they're never refused. New chords or a new
-  rhythm never are.
+- After a change of range, the line beneath each pin lies level on that pin's row, and the rest of
+  the line stays. Changing the leap limit or its switch moves no line.
+- A new line or new limits are refused only if no tune at all, in any rhythm, could keep the rules
+  and the pins with the line that they'd leave. With nothing pinned they're never refused. New
+  chords or a new rhythm never are.
 
 **The choice of pitches**
 
@@ -152,6 +154,7 @@ The page gives each pitch and each step a cost, and searches for the tune with t
   page says what it did, or gives the right reason for refusing. That when some notes have to give
   way to a copy, the rest prefer to stay.
 - That a hill's menu works by pointer, touch and keyboard, names each choice, and fits 320 pixels.
+- That a new range and the line that it moves are one step of Undo.
 - That the keyboard's pen is drawn on its row, and follows the arrows and each change of range.
 - Turning a pointer's place into a time and a height, and all that's drawn.
 - The accompaniment, and the bytes of a MIDI file. Generated files are read back, note by note.
@@ -168,7 +171,7 @@ The page gives each pitch and each step a cost, and searches for the tune with t
   that one leap off. While the first or last bar is empty, that leap is free.
 - **A pin also holds the line beneath it.** The line that's shown is the one that the tune follows,
   so a rising drag across a high pin may come down from it. Lifting the pen on a pin leaves no
-  breath. To bend a pinned note, unpin it first. Only Note can move that line.
+  breath. To bend a pinned note, unpin it first. Only Note or a new range can move that line.
 - **The line gives way to a touch-up by as little as it can,** so a step beside a touched note may
   lie on a slope that's too slight to see.
 - **The chosen note** stays chosen while a note begins in its place, even after Undo or New take.

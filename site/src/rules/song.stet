@@ -5,7 +5,7 @@ import ./compose { compose, has_pins, is_same_outside, refit_bar }
 import ./limits { Limits, Voice }
 import ./line { Bar, Line, slot_count }
 import ./note { Note }
-import ./row { is_on_row }
+import ./row { Row, is_on_row }
 import ./spread { confined, spreads_from_line }
 import ./style { Landscape, Style }
 import ./tune { Tune }
@@ -137,7 +137,25 @@ pub fn Song.with_limits(self, limits: Limits) -> Song? {
   claim if result is some(after) { after.style == @style and after.tune.limits == limits }
 
   if limits == @tune.limits { return self }
-  Song { tune: try compose(limits, @tune.line, @style, @pins()), style: @style }
+  Song { tune: try compose(limits, try @line_within(limits), @style, @pins()), style: @style }
+}
+
+// A height is a share of the range, so a new range moves a pin's row, and its line has to go too.
+// Returns none if a pin has no row there.
+fn Song.line_within(self, limits: Limits) -> Line? {
+  claim if result is some(line) { @is_line_for(limits, line) }
+  claim (result is none) == any pin in @pins() { not (limits.low <= pin.pitch <= limits.high) }
+
+  if limits.low == @tune.limits.low and limits.high == @tune.limits.high { return @tune.line }
+  if @pins().any(pin => not (limits.low <= pin.pitch <= limits.high)) { return none }
+  var line = @tune.line
+  for slot in 0..slot_count {
+    if @tune.note_at(slot) is some(note) and note.is_pinned {
+      line[slot] = Row { limits, pitch: note.pitch }.height()
+    }
+  }
+
+  line
 }
 
 // Pins or frees each note that sounds in any slot from `first` to `last`, and moves none.

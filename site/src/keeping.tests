@@ -1,0 +1,67 @@
+// Undoing and redoing "Keep it", which is the one step that has a sound.
+import test_tabs { BrowserTab, css, open_tab }
+import ./helpers { bars }
+
+with test_tabs
+
+fn pressed(tab: BrowserTab, within: Str) -> Text {
+  tab.attribute(css("{within} [aria-pressed=true]"), "aria-label")
+    else tab.texts(css("{within} [aria-pressed=true]")).join("")
+}
+
+fn style(tab: BrowserTab) -> Text {
+  "{pressed(tab, "[aria-label=Rhythm]")} {pressed(tab, ".landscapes")}"
+}
+
+fn sound(tab: BrowserTab) -> Text {
+  chords = if tab.is_checked("Play the chords") { "chords" } else { "no chords" }
+  "{pressed(tab, "[aria-label=Instrument]")}, {tab.value("Tempo")}, {chords}"
+}
+
+// A link to the opening flight, on Music box at 60 bpm with the chords on.
+fn link_to(landscape: Str) -> Text {
+  friend = open_tab("/", browser: landscape)
+  friend.click(landscape)
+  friend.click("Music box")
+  friend.type("Tempo", "60")
+  friend.click("Share")
+  friend.click("Copy a link")
+  "/#" + ((friend.copied() else "").cut('#').1 else "")
+}
+
+fn keep(tab: BrowserTab, link: Str) {
+  tab.visit(link)
+  tab.click("Keep it")
+  tab.click("Replace")
+}
+
+test "undoing Keep it brings back one's own sound, and the step before it leaves that alone" {
+  link = link_to("Peaks")
+  tab = open_tab("/")
+  tab.click("Lively")
+  tab.click("Flute")
+  tab.type("Tempo", "160")
+  tab.click("Play the chords")
+  own = bars(tab)
+  keep(tab, link)
+  tab.click("Undo")
+  expect bars(tab) == own and style(tab) == "Lively Meadow"
+  expect sound(tab) == "Flute, 160, no chords"
+  tab.click("Redo")
+  expect style(tab) == "Flowing Peaks" and sound(tab) == "Music box, 60, chords"
+  tab.click("Undo")
+  tab.click("Undo")
+  expect style(tab) == "Flowing Meadow" and sound(tab) == "Flute, 160, no chords"
+  tab.reload()
+  expect sound(tab) == "Flute, 160, no chords"
+}
+
+test "Keep it is a step even if only the sound differed" {
+  link = link_to("Meadow")
+  tab = open_tab("/")
+  tab.click("Flute")
+  keep(tab, link)
+  expect sound(tab) == "Music box, 60, chords" and tab.is_enabled("Undo")
+  tab.click("Undo")
+  expect sound(tab) == "Flute, 104, chords" and tab.is_disabled("Undo")
+}

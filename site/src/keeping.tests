@@ -1,4 +1,5 @@
 // Undoing and redoing "Keep it", which is the one step that has a sound.
+import random
 import test_tabs { BrowserTab, css, open_tab }
 import ./helpers { bars }
 
@@ -64,4 +65,60 @@ test "Keep it is a step even if only the sound differed" {
   expect sound(tab) == "Music box, 60, chords" and tab.is_enabled("Undo")
   tab.click("Undo")
   expect sound(tab) == "Flute, 104, chords" and tab.is_disabled("Undo")
+}
+
+// A plain model, which is written from README.md. A step has a sound only if it was a Keep it.
+data Saved { style: Text, sound: Text }
+data Step { style: Text, sound: Text? }
+
+fn saved(tab: BrowserTab) -> Saved { Saved { style: style(tab), sound: sound(tab) } }
+
+fn travel(edit now: Saved, edit from: List<Step>, edit to: List<Step>) {
+  step = from.pop() else return
+  to.push(Step { style: now.style, sound: step.sound.map(_ => now.sound) })
+  now = Saved { style: step.style, sound: step.sound else now.sound }
+}
+
+test "Undo and Redo change the sound just where they cross a Keep it, whatever else is done" {
+  set_time_limit(120s)
+  links = [link_to("Peaks"), link_to("Meadow")]
+  tab = open_tab("/")
+  tab.click("Flute")
+
+  // A page is slow to open, so there are a few long runs and not many short ones.
+  var dice = random.new(u64(each(0..3)))
+  var now = saved(tab), past = List<Step>(), future = List<Step>()
+  for _ in 0..60 {
+    match dice.below(9) {
+      0 | 1 => {
+        tab.press("ctrl+z")
+        travel(edit now, edit past, edit future)
+      }
+      2 | 3 => {
+        tab.press("ctrl+shift+z")
+        travel(edit now, edit future, edit past)
+      }
+      4 | 5 => {
+        tab.click(["Flute", "Music box", "Play the chords"][dice.below(3)])
+        now.sound = sound(tab)
+      }
+      choice => {
+        is_keep = choice > 6
+        if is_keep {
+          keep(tab, links[dice.below(2)])
+        } else {
+          tab.click(["Calm", "Moor"][dice.below(2)])
+        }
+
+        if saved(tab) == now { continue }
+        past.push(Step { style: now.style, sound: if is_keep { now.sound } else { none } })
+        future.clear()
+        now = saved(tab)
+      }
+    }
+
+    expect saved(tab) == now
+    expect tab.is_disabled("Undo") == past.is_empty()
+      and tab.is_disabled("Redo") == future.is_empty()
+  }
 }

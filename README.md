@@ -161,6 +161,7 @@ The page gives each pitch and each step a cost, and searches for the tune with t
 - The sound. Every note of the opening tune is checked as it's played, and measured in a recording
   for its pitch, place and length. Nobody has yet judged the sound by ear.
 - That old links still open with their notes, and that a link doesn't replace your own tune.
+- That one Undo after Keep it brings back your whole tune with its sound, and Redo reverses that.
 - That a reload, a link, another tab or a held key doesn't lose your work, as described below.
 
 ## Where the brief was silent
@@ -207,7 +208,9 @@ The page gives each pitch and each step a cost, and searches for the tune with t
 - **A saved tune that can't be read** is reported, and the opening tune is shown. At the first
   change it's set aside in the browser's storage, as `piece.unread`.
 - **Undo** goes back 200 changes, until the page is reloaded or another tab changes the tune. A
-  shared tune has its own steps, and keeping it is one step of yours.
+  shared tune has its own steps, and keeping it is one step of yours, even if only its sound
+  differs. Undoing that step brings back your instrument, tempo and chord switch too, and Redo
+  brings back the sound that Undo replaced. Other steps leave the sound alone.
 - **An older link or saved tune** may step against a turn in the line beneath a held note. It opens
   with all its notes, and that turn is leveled.
 
@@ -217,7 +220,7 @@ The page gives each pitch and each step a cost, and searches for the tune with t
 |-|-|
 | rules/ | Plain functions and their claims. Start with tune.stet, and then compose.stet |
 | rules/proofs/, formats/proofs/ | The longer proofs |
-| state/ | The open tune, the pen and the player |
+| state/ | The open tune and its history, the pen and the player |
 | views/ | The picture and the controls |
 | audio/ | The synthesizer |
 | formats/ | Links, MIDI and WAV |

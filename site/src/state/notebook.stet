@@ -2,17 +2,15 @@
 import json
 import router
 import storage
-import extra/undo { History }
 import widgets/toasts
 import ../formats/code { Piece }
 import ../rules/arrangement { Playback }
 import ../rules/flights { opening_song }
 import ../rules/song { Song }
+import ./journal { Journal }
 
-const undo_steps = 200
-
-var own_history = History<Song>.new(max_steps: undo_steps)
-var guest_history = History<Song>.new(max_steps: undo_steps)
+var own_history = Journal()
+var guest_history = Journal()
 
 // After another tab has saved, Undo here would erase its work.
 live saved =
@@ -48,22 +46,24 @@ fn store(next: Piece) {
 // Makes one step of the history.
 pub fn set_song(next: Song) {
   if next == @current { return }
-  if @is_guest { @guest_history.record(@current) } else { @own_history.record(@current) }
-  store(Piece { ..@piece, song: next })
+  now = copy @piece
+  edit history = if @is_guest { @guest_history } else { @own_history }
+  history.record_new_song(now)
+  store(Piece { ..now, song: next })
 }
 
 pub fn set_playback(next: Playback) { store(Piece { ..@piece, playback: next }) }
 
 pub fn step_back() {
-  var next = copy @piece
+  now = copy @piece
   edit history = if @is_guest { @guest_history } else { @own_history }
-  if history.undo(edit next.song) { store(next) }
+  if history.undo(now) is some(next) { store(next) }
 }
 
 pub fn step_forward() {
-  var next = copy @piece
+  now = copy @piece
   edit history = if @is_guest { @guest_history } else { @own_history }
-  if history.redo(edit next.song) { store(next) }
+  if history.redo(now) is some(next) { store(next) }
 }
 
 task open_link {
@@ -82,7 +82,7 @@ task open_link {
 pub fn leave_guest() { router.push("/") }
 
 pub fn keep_guest() {
-  if @current != @own.song { @own_history.record(@own.song) }
+  if @piece != @own { @own_history.record_new_piece(@own) }
   @saved.set(code.encode(@piece))
   if not @saved.has_failed { leave_guest() }
 }

@@ -31,6 +31,20 @@ test "a sweep that starts on a pin frees notes, and so does Unpin" {
   expect pinned(tab) == "" and melody(tab) == opening_melody
 }
 
+test "a sweep that starts on a breath goes by the first note that it meets" {
+  tab = open_tab("/")
+  pin(tab, 15, 31)
+  expect pinned(tab) == "EGABCBAGA"
+  pin(tab, 15, 31)
+  expect pinned(tab) == ""
+  pin(tab, 56, 56)
+  expect pinned(tab) == "C"
+  pin(tab, 63, 47)
+  expect pinned(tab) == ""
+  pin(tab, 63, 47)
+  expect pinned(tab) == "BAGFEDC"
+}
+
 test "Clear leaves only the pinned notes" {
   tab = open_tab("/")
   pin(tab, 36, 36)

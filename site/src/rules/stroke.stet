@@ -1,5 +1,6 @@
 // One press and drag of the pen, and what it does to a song.
 import ./line { Height, Line, Slot, max_height, slot_count }
+import ./note { Note }
 import ./song { Song, keeps_pins }
 import ./spread { spreads_from_line }
 import ./tune { Tune, rising_stretch_never_falls }
@@ -128,7 +129,7 @@ pub fn Stroke.applied_to(self, song: Song) -> Song? {
   }
 
   claim if @tool == :pin {
-    result == song.with_pins(@first_slot(), @last_slot(), not song.is_pinned_at(@from.slot()))
+    result is some(after) and @has_swept_pins(song, after)
   } else {
     (result is not none) == song.has_tune_for(song.tune.limits, song.around_pins(@line_for(song)))
   }
@@ -158,6 +159,25 @@ pub fn Stroke.line_for(self, song: Song) -> Line {
 spec fn Stroke.sweeps(self, slot: Slot) -> Bool {
   (start, end) = (@from.tick / ticks_per_slot, @to.tick / ticks_per_slot)
   start <= slot <= end or end <= slot <= start
+}
+
+// If the first note that Pin meets is pinned it frees, and otherwise it pins. If it meets none, it
+// does nothing.
+spec fn Stroke.has_swept_pins(self, before: Song, after: Song) -> Bool {
+  notes = before.tune.notes
+  (after == before or any note in notes { @meets(note) }) and every note in notes {
+    if @meets(note) and every other in notes { not (@meets(other) and @is_sooner(other, note)) } {
+      after == before.with_pins(@first_slot(), @last_slot(), not note.is_pinned)
+    }
+  }
+}
+
+spec fn Stroke.meets(self, note: Note) -> Bool {
+  any slot in 0..slot_count { @sweeps(slot) and note.covers(slot) }
+}
+
+spec fn Stroke.is_sooner(self, note: Note, other: Note) -> Bool {
+  if @from.tick <= @to.tick { note.start < other.start } else { note.start > other.start }
 }
 
 // Draw leaves the pen's trail, and a breath where it's lifted. A tap does nothing, and a stroke

@@ -60,6 +60,31 @@ test "whatever is done, only the Pin tool changes a pin, and a refused stroke ha
   }
 }
 
+test "wherever a sweep of Pin begins and ends, the next one like it does the opposite" (
+  pinned: [Slot; 8],
+  to: Slot,
+) {
+  set_time_limit(120s)
+  var before = opening_song()
+  for slot in pinned { before = before.with_pins(slot, slot, true) }
+  for from in 0..64 {
+    way = List.filled_by((to - from).abs() + 1, i => if from < to { from + i } else { from - i })
+    met = way.filter_map(slot => before.tune.note_at(slot))
+    sweep = dragged(:pin, [from, to].map(slot => Point { tick: middle_tick(slot), height: 0 }))
+    once = sweep.applied_to(before) else panic("refused")
+    twice = sweep.applied_to(once) else panic("refused")
+    for i, note in before.tune.notes {
+      wanted = if met.has(note) {
+        (not met[0].is_pinned, met[0].is_pinned)
+      } else {
+        (note.is_pinned, note.is_pinned)
+      }
+
+      expect (once.tune.notes[i].is_pinned, twice.tune.notes[i].is_pinned) == wanted
+    }
+  }
+}
+
 test "a rising drag never falls, whichever way it's drawn" (
   ticks: [Tick; 6],
   heights: [Height; 6],

@@ -63,7 +63,8 @@ tunes that keep them, and that there's no way round it. The rest are proved of t
   beside it moves no farther, and only within three eighth notes.
 - A bend that begins on any part of a pinned note changes nothing.
 - Draw, Bend, Pin and Erase never move the line under a pin.
-- Pin pins or frees just the notes that it sweeps, and moves none.
+- Pin pins or frees just the notes that it sweeps, and moves none. It frees them if the first one
+  that it meets, in the direction that it goes, is pinned. A sweep that meets none changes nothing.
 - The keyboard's pen starts on the range's middle row, or the upper of two. In a new range it takes
   the row nearest its place in the sky, and the upper on a tie. Working out that place is only
   tested.

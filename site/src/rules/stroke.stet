@@ -134,8 +134,15 @@ pub fn Stroke.applied_to(self, song: Song) -> Song? {
     (result is not none) == song.has_tune_for(song.tune.limits, song.around_pins(@line_for(song)))
   }
 
-  if @tool != :pin { return song.redrawn(@line_for(song)) }
-  song.with_pins(@first_slot(), @last_slot(), not song.is_pinned_at(@from.slot()))
+  if @tool == :pin { @swept_pins(song) } else { song.redrawn(@line_for(song)) }
+}
+
+fn Stroke.swept_pins(self, song: Song) -> Song {
+  claim @has_swept_pins(song, result)
+
+  met = song.tune.notes.filter(note => note.start <= @last_slot() and @first_slot() < note.end())
+  first = (if @from.tick <= @to.tick { met.first() } else { met.last() }) else return song
+  song.with_pins(@first_slot(), @last_slot(), not first.is_pinned)
 }
 
 pub fn Stroke.line_for(self, song: Song) -> Line {
@@ -173,6 +180,9 @@ spec fn Stroke.has_swept_pins(self, before: Song, after: Song) -> Bool {
 }
 
 spec fn Stroke.meets(self, note: Note) -> Bool {
+  claim result == (note.start <= @last_slot() and @first_slot() < note.end())
+
+  prove @sweeps(max(note.start, @first_slot())) or note.start > @last_slot()
   any slot in 0..slot_count { @sweeps(slot) and note.covers(slot) }
 }
 

@@ -8,9 +8,9 @@ const glider = css("#glider .pilot")
 const pen = css("#cursor")
 
 // At this tempo a bar takes two seconds.
-fn playing_at(width: Int) -> BrowserTab {
+fn playing_at(width: Int, is_smooth: Bool = false) -> BrowserTab {
   tab = open_tab("/")
-  tab.set_reduced_motion(true)
+  tab.set_reduced_motion(not is_smooth)
   tab.set_frame_rate(4)
   tab.resize(width, 740)
   tab.type("Tempo", "120")
@@ -48,4 +48,48 @@ test "a lifted pen that's moved by keyboard stays on the screen" {
   tab = playing_at(640)
   tab.press_in(sky, "right")
   expect_for_a_loop(tab, [pen], 640)
+}
+
+// The key comes just as the picture turns, which may be after the focus has slid out of sight.
+fn expect_to_hold(tab: BrowserTab, focused: Str, key: Str, turns: Int, shown: [Text], width: Int) {
+  tab.focus(focused)
+  wait(4s * turns + 400ms)
+  tab.press(key)
+  for _ in 0..3 {
+    expect shown.filter(it => not is_on_screen(tab, it, width)) == []
+    wait(4s)
+  }
+
+  expect tab.is_visible("Stop")
+  press_all(tab, "escape space space")
+}
+
+test "whichever key opens a menu or moves the pen, and whenever, that comes into view and stays" {
+  set_time_limit(120s)
+  (width, is_smooth) = each((320, false), (320, true), (640, true))
+  tab = playing_at(width, is_smooth: is_smooth)
+  for bar in 1..=8 {
+    opener = ["enter", "up", "down"][bar % 3]
+    expect_to_hold(tab, sign(bar), opener, bar % 4, [sign(bar), css("[role=menu]")], width)
+  }
+
+  for i, key in ["right", "up", "down", "left", "enter"] {
+    expect_to_hold(tab, sky, key, 1 + i % 3, [pen], width)
+  }
+}
+
+test "the picture goes back to the glider as soon as play is started again, whatever stopped it" {
+  tab = playing_at(320)
+  match each(0..3) {
+    0 => tab.press_in(sign(8), "enter")
+    1 => {
+      tab.focus(sky)
+      press_all(tab, "right ".repeat(30) + "up")
+    }
+    else => tab.click("Bars 7–8")
+  }
+
+  expect not is_on_screen(tab, glider, 320)
+  press_all(tab, "escape space space")
+  expect is_on_screen(tab, glider, 320)
 }

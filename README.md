@@ -155,6 +155,7 @@ The page gives each pitch and each step a cost, and searches for the tune with t
   page says what it did, or gives the right reason for refusing. That when some notes have to give
   way to a copy, the rest prefer to stay.
 - That a hill's menu works by pointer, touch and keyboard, names each choice, and fits 320 pixels.
+- That an open menu and the keyboard's pen stay on a narrow screen while the tune plays.
 - That a new range and the line that it moves are one step of Undo.
 - That the keyboard's pen is drawn on its row, and follows the arrows and each change of range.
 - Turning a pointer's place into a time and a height, and all that's drawn.
@@ -199,6 +200,10 @@ The page gives each pitch and each step a cost, and searches for the tune with t
   if the way from its last note to its first leaps too far, or goes against the line.
 - **A hill's menu** has its chords, and then the bars to copy to. Typing a bar's number goes to it.
   Up still opens the menu at its last chord.
+- **On a narrow screen the picture follows the glider,** until you touch it, open a hill's menu, or
+  move, put down or lift the pen by keyboard. That hill or the pen is brought into view, and the
+  picture then waits until play is next started. Share's menu isn't in the picture, and doesn't
+  stop it.
 - **New take** tries 30 variations. If they all sound the same, it says that none turned up.
 - **Unpinned notes beside a stroke** prefer to stay, but may move to suit it. The stretch that was
   redrawn is a copy's bar, or runs from the first place where the line changed to the last. A note

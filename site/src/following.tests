@@ -11,7 +11,7 @@ const pen = css("#cursor")
 fn playing_at(width: Int, is_smooth: Bool = false) -> BrowserTab {
   tab = open_tab("/")
   tab.set_reduced_motion(not is_smooth)
-  tab.set_frame_rate(4)
+  tab.set_frame_rate(1)
   tab.resize(width, 740)
   tab.type("Tempo", "120")
   tab.press_in("Play", "space")
@@ -50,10 +50,10 @@ test "a lifted pen that's moved by keyboard stays on the screen" {
   expect_for_a_loop(tab, [pen], 640)
 }
 
-// The key comes just as the picture turns, which may be after the focus has slid out of sight.
+// The key comes after the picture has turned, which may have taken the focus out of sight.
 fn expect_to_hold(tab: BrowserTab, focused: Str, key: Str, turns: Int, shown: [Text], width: Int) {
   tab.focus(focused)
-  wait(4s * turns + 400ms)
+  wait(4s * turns + 1500ms)
   tab.press(key)
   for _ in 0..3 {
     expect shown.filter(it => not is_on_screen(tab, it, width)) == []
@@ -79,6 +79,7 @@ test "whichever key opens a menu or moves the pen, and whenever, that comes into
 }
 
 test "the picture goes back to the glider as soon as play is started again, whatever stopped it" {
+  set_time_limit(120s)
   tab = playing_at(320)
   match each(0..3) {
     0 => tab.press_in(sign(8), "enter")

@@ -4,6 +4,7 @@ import ../rules/row { Row }
 import ../rules/stroke { middle_tick }
 import ./notebook
 import ./pen { Place }
+import ./player
 
 // No real pointer has this id.
 const keyboard = -2
@@ -46,6 +47,8 @@ pub fn steer(event: KeyEvent) {
   }
 
   @is_wanted = true
+  player.stop_following()
+  Window.scroll_into_view("cursor")
   event.prevent_default()
 }
 
@@ -53,7 +56,6 @@ fn move(slots: Int, keys: Int) {
   @slot = (@slot + slots).clamp(0, slot_count - 1)
   @last_row = @row.moved(keys)
   pen.move(keyboard, @place)
-  Window.scroll_into_view("cursor")
 }
 
 fn press_or_lift() {
@@ -62,7 +64,6 @@ fn press_or_lift() {
   // The pen goes to the row of a note that it takes hold of, so that both stop at the same time.
   if pen.tool == :note and notebook.current.tune.note_at(@slot) is some(note) {
     @last_row = Row { limits: @limits, pitch: note.pitch }
-    Window.scroll_into_view("cursor")
   }
 
   pen.press(keyboard, @place)

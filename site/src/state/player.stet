@@ -17,19 +17,25 @@ pub var is_playing = false
 // Where the glider is, in slots.
 pub var position = 0.0
 
+// A narrow picture follows the glider until someone works in it, so that their work stays in view.
+pub var is_followed = true
+
 var launch_slot: Slot = 0
-pub var launch_count = 0
+var launch_count = 0
 var cues: List<Cue> = []
 
 pub live sounding_slot = if @is_playing { @position.floor().to_int() } else { none }
 
 pub fn play_from(slot: Slot) {
   @is_playing = true
+  @is_followed = true
   @position = F64(slot)
   @launch_slot = slot
   @launch_count += 1
   @cues = []
 }
+
+pub fn stop_following() { @is_followed = false }
 
 pub fn toggle() {
   if not @is_playing { return play_from(0) }

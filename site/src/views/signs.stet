@@ -3,6 +3,7 @@ import widgets/menus
 import ../rules/chord { Chord }
 import ../rules/line { Bar, bar_count }
 import ../rules/style { Chords }
+import ../state/player
 import ../state/studio
 import ./layout { bar_width, left_of_bar, percent_across }
 
@@ -17,11 +18,13 @@ pub view Signs(chords: Chords) {
   for bar, chosen in chords key bar {
     <div class="post" style.left="{percent_across(left_of_bar(bar) + bar_width / 2.0)}%">
       <menus.Menu
+        id="sign-{bar}"
         class="sign"
         aria-label="Bar {bar + 1}: {chosen.label}"
         on.keydown.up={await focus_last_chord()}
       >
         view label() { {chosen.symbol} }
+        <StayInView bar={bar}/>
         for option in Chord.all {
           <menus.RadioItem
             id="chord-{Int(option)}"
@@ -36,6 +39,15 @@ pub view Signs(chords: Chords) {
         <Copies from={bar}/>
       </menus.Menu>
     </div>
+  }
+}
+
+// A menu draws this only while it's open, however it was opened. By then the picture may have
+// followed the glider away from the hill that had the focus.
+view StayInView(bar: Bar) {
+  task hold_picture {
+    player.stop_following()
+    Window.scroll_into_view("sign-{bar}")
   }
 }
 

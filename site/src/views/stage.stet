@@ -12,8 +12,6 @@ import ./staff { Staff }
 const page_pixels = 245
 
 pub view Stage(song: Song) {
-  // It follows the glider until it's touched, so that it never slides away from under the pen.
-  var is_following = true
   live glider_page = player.sounding_slot.map(slot => slot / (2 * slots_per_bar))
 
   fn turn_to(page: Int) { Window.scroll("stage", page * page_pixels, 0) }
@@ -21,16 +19,10 @@ pub view Stage(song: Song) {
   task follow_glider {
     restart on @glider_page
 
-    if @is_following and not pen.is_down and @glider_page is some(page) { turn_to(page) }
+    if player.is_followed and not pen.is_down and @glider_page is some(page) { turn_to(page) }
   }
 
-  task resume_following {
-    restart on player.launch_count
-
-    @is_following = true
-  }
-
-  <div class="frame" on.pointerdown={@is_following = not player.is_playing}>
+  <div class="frame" on.pointerdown={player.stop_following()}>
     <div id="stage" class="landscape-{song.style.landscape.name}">
       <div class="panorama">
         <div class="scene">

@@ -76,6 +76,18 @@ test "no stroke or copy changes a note beyond one that stayed, however the tune 
   for step in steps { song = checked_step(song, step) }
 }
 
+test "a change spreads from note to note in the busiest tune, over the widest range" {
+  set_time_limit(120s)
+  var drawn = empty_line
+  for slot in 0..64 { drawn[slot] = slot * 389 % 1001 }
+  within = Limits { low: 0, high: 28, leap: each(:step, :octave) }
+  var song = Song.blank().with_limits(within)?.redrawn(drawn) else panic("refused")
+  expect song.tune.notes.size == 64
+  for tool in [LineTool.bend, :draw, :erase] {
+    for start in [0, 30, 63] { song = checked_step(song, :stroke(tool, start, -3, 0, 1000)) }
+  }
+}
+
 // A whole note over a level line in each bar, with a digit for its key and one for its height.
 fn whole_notes(keys: Str, covers_repeat: Bool, heights: Str) -> Tune {
   var line = empty_line

@@ -8,14 +8,6 @@ a staff. It's written in Stet, whose pages are experimental, and has been tried 
     stet test           # needs Chromium
     stet prove
 
-## Questions for the owner
-
-- **Should a copy replace the pins in the bar that it lands on?** The brief says that redrawing
-  leaves pins untouched, so for now such a copy is refused, and asks you to unpin first.
-- **Should a copy that can't be joined up be changed to fit?** A copy has to be exact, so for now
-  it's refused. That's 7 of the opening tune's 56 copies, such as bar 1 to bar 2, which would leap a
-  sixth.
-
 ## How to use it
 
 Press **Play**, and drag across the sky. Steep slopes and bends make quick notes, and lifting the
@@ -128,6 +120,8 @@ The page gives each pitch and each step a cost, and searches for the tune with t
 - **Only a pin is sure to keep a note.** Nothing limits how long a run of changed notes beside a
   stroke or a copy can be, so pin both bars to be sure of keeping a repeat.
 - The line is read once for each eighth note, so a smaller wiggle is neither shown nor sung.
+- On a slow device with a wide range, the page may miss some of a quick stroke's points, so the line
+  strays from the pen's path (REVIEWS.md, bug 5).
 - How wide each named leap is, such as a fifth, is only tested.
 - The proofs cover the plain functions in rules/ and formats/. That the page calls those with what
   you did, and shows, plays and saves their answers, is tested.
@@ -207,7 +201,8 @@ The page gives each pitch and each step a cost, and searches for the tune with t
 - **New take** tries 30 variations. If they all sound the same, it says that none turned up.
 - **Unpinned notes beside a stroke** prefer to stay, but may move to suit it. The stretch that was
   redrawn is a copy's bar, or runs from the first place where the line changed to the last. A note
-  at its edge that stays stops the change too, unless its old step is against the new line.
+  at its edge that stays stops the change too, unless its old step is against the new line. Whether
+  a change may go round the loop depends on the tune that it leaves.
 - **A link** never replaces your saved tune unless you choose to keep it. Until then, your changes
   to it are in the page's address, so a reload keeps them and Back returns to them.
 - **A crash of the browser** may lose the last minute's changes.

@@ -87,8 +87,8 @@ tunes that keep them, and that there's no way round it. The rest are proved of t
 - Redrawing leaves each pinned note's pitch, place and length untouched. So do bending, erasing, a
   new take, and changing the chords, the rhythm or the limits.
 - A stroke or a copy spreads only from note to note. Going outward from the stretch that was
-  redrawn, once a note stays as it was, so does every note beyond it. The last note and the first
-  are neighbors while the leap between them is limited.
+  redrawn, once a note that's wholly outside it stays as it was, so does every note beyond. The last
+  note and the first are neighbors while the leap between them is limited.
 - Changing one hill's chord changes only the pitches of that bar's unpinned notes. Every note keeps
   its place and length, and the line stays.
 - After a change of range, the line beneath each pin lies level on that pin's row, and the rest of
@@ -140,6 +140,8 @@ The page gives each pitch and each step a cost, and searches for the tune with t
 - That a bar's notes move to suit its new chord. Over 42 flights, at least four in five of its
   strong beats get a note of that chord.
 - That the rhythm follows the bends, and that unpinned notes outside a stroke prefer to stay.
+- That a note at the very edge of a redrawn stretch can stop a change too, and that a stroke pins
+  nothing unless it's Pin's.
 - That a bend on a pinned note is explained when the pen is lifted, and adds no step to Undo.
 - That Note chooses and marks the note at the pen, sounds it, and gives it to a screen reader.
   Nobody has tried a real screen reader on it.

@@ -183,6 +183,7 @@ spec fn Stroke.meets(self, note: Note) -> Bool {
   claim result == (note.start <= @last_slot() and @first_slot() < note.end())
 
   prove @sweeps(max(note.start, @first_slot())) or note.start > @last_slot()
+
   any slot in 0..slot_count { @sweeps(slot) and note.covers(slot) }
 }
 

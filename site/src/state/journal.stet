@@ -10,7 +10,9 @@ data Version { piece: Piece, era: Int }
 
 pub type Journal { history: History<Version>, era: Int = 0 }
 
-pub fn Journal.new() -> Journal { Journal { history: History<Version>.new(max_steps: undo_steps) } }
+pub fn Journal.new() -> Journal {
+  Journal { history: History<Version>.new(max_steps: undo_steps) }
+}
 
 pub fn Journal.can_undo(self) -> Bool { @history.can_undo() }
 pub fn Journal.can_redo(self) -> Bool { @history.can_redo() }

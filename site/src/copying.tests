@@ -1,8 +1,8 @@
 // Copying a bar from its hill's menu.
 import test_tabs { BrowserTab, css, open_blank_tab, open_tab, role }
 import ./helpers {
-  bars, copy_bar, drag_through, flight_ys, melody, pin, pinned, press_all, sign, with_note_tool,
-  written,
+  bars, copy_bar, drag_through, flight_ys, melody, pin, pinned, press_all, sign, slots_of,
+  with_note_tool, written,
 }
 
 with test_tabs
@@ -106,6 +106,28 @@ test "one Undo also brings back the notes that gave way to a copy" {
   expect shown(tab)[3] == opening[7] and written(tab, 3).ends_with("quarter C5, quarter G4")
   tab.click("Undo")
   expect shown(tab) == opening and tab.is_disabled("Undo")
+}
+
+test "a copy is refused if the note that would give way to it is pinned" {
+  tab = open_tab("/")
+  pin(tab, 22, 22)
+  before = shown(tab)
+  copy_bar(tab, 8, 4)
+  expect shown(tab) == before
+  expect tab.is_visible(
+    "Bar 8 can't be copied to bar 4. There's no way to join it up that follows the line and leaps "
+      + "a fifth at most. Unpin a note, change how bar 8 begins or ends, or allow bigger leaps."
+  )
+}
+
+test "when a note gives way to a copy, only the original's pins are copied" {
+  tab = open_tab("/")
+  pin(tab, 56, 56)
+  var wanted = bars(tab)
+  wanted[2] = "eighth E4, eighth G4, eighth A4, eighth B4, quarter C5, quarter G4"
+  wanted[3] = "dotted half C4, quarter rest"
+  copy_bar(tab, 8, 4)
+  expect bars(tab) == wanted and pinned(tab) == "CC" and slots_of(tab, ".pinned") == [24, 56]
 }
 
 test "a copy over a pin is refused" {

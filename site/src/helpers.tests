@@ -49,6 +49,15 @@ pub fn melody(tab: BrowserTab) -> Text { tab.texts(css(".bead")).join("") }
 
 pub fn pinned(tab: BrowserTab) -> Text { tab.texts(css(".bead.pinned")).join("") }
 
+// Where each note of a class begins, going by where it's drawn.
+pub fn slots_of(tab: BrowserTab, class: Str) -> List<Int> {
+  List.filled_by(64, slot => slot).filter(slot => tab.count(bead_at(slot, class)) > 0)
+}
+
+pub fn bead_at(slot: Int, class: Str) -> Text {
+  css("{class}[transform^='translate({70 + 20 * slot} ']")
+}
+
 // Sweeps the Pin tool from one slot to another, and picks up the pen again.
 pub fn pin(tab: BrowserTab, from: Int, to: Int) {
   tab.click("Pin")

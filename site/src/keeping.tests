@@ -1,7 +1,7 @@
 // Undoing and redoing "Keep it", which is the one step that has a sound.
 import random
 import test_tabs { BrowserTab, css, open_tab }
-import ./helpers { bars }
+import ./helpers { bars, melody, opening_melody }
 
 with test_tabs
 
@@ -121,4 +121,20 @@ test "Undo and Redo change the sound just where they cross a Keep it, whatever e
     expect tab.is_disabled("Undo") == past.is_empty()
       and tab.is_disabled("Redo") == future.is_empty()
   }
+}
+
+test "with nothing saved, Keep it asks no question, and one Undo gives the opening tune" {
+  tab = open_tab(link_to("Peaks"))
+  tab.click("Lively")
+  lively = bars(tab)
+  tab.click("Undo")
+  expect bars(tab) != lively and style(tab) == "Flowing Peaks"
+  tab.click("Redo")
+  expect bars(tab) == lively and style(tab) == "Lively Peaks"
+  tab.click("Keep it")
+  expect not tab.is_visible("Replace") and not tab.is_visible("Keep it")
+  expect bars(tab) == lively and sound(tab) == "Music box, 60, chords"
+  tab.click("Undo")
+  expect melody(tab) == opening_melody and style(tab) == "Flowing Meadow"
+  expect sound(tab) == "La la, 104, chords" and tab.is_disabled("Undo")
 }

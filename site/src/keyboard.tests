@@ -1,5 +1,5 @@
 import test_tabs { css, open_tab }
-import ./helpers { melody, opening_melody, pinned, press_all, sky, with_note_tool, written }
+import ./helpers { bars, melody, opening_melody, pinned, press_all, sky, with_note_tool, written }
 
 with test_tabs
 
@@ -177,4 +177,13 @@ test "Undo and Redo do go on while their keys are held" {
   tab.key_down("shift")
   for _ in 0..3 { tab.key_repeat("z") }
   expect melody(tab) == last
+}
+
+test "half a bar can be erased with keys alone" {
+  tab = open_tab("/")
+  var wanted = bars(tab)
+  wanted[0] = "half rest, quarter G4, quarter A4"
+  tab.focus(sky)
+  press_all(tab, "e enter right right right enter")
+  expect bars(tab) == wanted
 }

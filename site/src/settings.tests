@@ -52,6 +52,17 @@ test "limits that a pin rules out are refused, and their controls spring back" {
   expect tab.value("Lowest note") == "12" and melody(tab) == opening_melody
 }
 
+test "a range that leaves out two pins names the one that comes first in the tune" {
+  tab = open_tab("/")
+  pin(tab, 36, 36)
+  pin(tab, 20, 20)
+  tab.type("Voice", "Tenor")
+  expect tab.value("Voice") == "mezzo" and pinned(tab) == "CE"
+  expect tab.is_visible("A pinned C5 is outside that range. Unpin it first.")
+  tab.click("Undo")
+  expect pinned(tab) == "E"
+}
+
 test "the rhythm can be calmer or livelier" {
   tab = open_tab("/")
   tab.click("Calm")

@@ -3,7 +3,7 @@ import codec
 import test_tabs { BrowserTab, css, open_tab }
 import ./helpers {
   bars, chosen, drag_through, flight, melody, opening_melody, pin, pinned, press_all, press_through,
-  sky, with_note_tool, written,
+  sky, slots_of, with_note_tool, written,
 }
 
 with test_tabs
@@ -150,4 +150,19 @@ test "the tools, Split and Join fit any screen, and the sky stays where it is" {
     expect box.x >= 0.0 and box.x + box.width <= F64(width)
     expect width > 400 or (box.width >= 44.0 and box.height >= 44.0)
   }
+}
+
+test "a note stays chosen through a new take, a split and two Undos" {
+  tab = with_note_tool()
+  opening = bars(tab)
+  choose(tab, 8)
+  tab.click("New take")
+  expect bars(tab) != opening and chosen(tab) == "G" and slots_of(tab, ".chosen") == [8]
+  tab.click("Split")
+  expect written(tab, 2) == "eighth G4, eighth G4, quarter F4, dotted quarter D4, eighth rest"
+  expect pinned(tab) == "GG" and slots_of(tab, ".pinned") == [8, 9]
+  tab.click("Undo")
+  tab.click("Undo")
+  expect bars(tab) == opening and pinned(tab) == ""
+  expect chosen(tab) == "G" and slots_of(tab, ".chosen") == [8]
 }

@@ -1,6 +1,7 @@
 import test_tabs { BrowserTab, css, open_tab }
 import ./helpers {
-  bars, drag_through, flight, melody, opening_melody, pin, pinned, press_all, press_through, sky,
+  bars, drag_through, flight, melody, opening_melody, pin, pinned, point, press_all, press_through,
+  sky, slots_of,
 }
 
 with test_tabs
@@ -126,4 +127,34 @@ test "Undo and Redo go a stroke at a time, and skip a tap that did nothing" {
   tab.click("Redo")
   tab.click("Redo")
   expect melody(tab) == "E" and tab.is_disabled("Redo")
+}
+
+test "a sweep of Pin shows as it goes, and doubling back takes back its pins" {
+  tab = open_tab("/")
+  tab.click("Pin")
+  drag_through(tab, [(15, "G4")])
+  expect pinned(tab) == "" and tab.is_disabled("Undo")
+  press_through(tab, [(0, "C4"), (12, "D4")])
+  expect pinned(tab) == "CEFGAGED"
+  point(tab, 3, "F4")
+  tab.pointer_up()
+  expect pinned(tab) == "CEF" and slots_of(tab, ".pinned") == [0, 2, 3]
+  tab.click("Undo")
+  expect pinned(tab) == "" and tab.is_disabled("Undo")
+}
+
+test "Clear is refused if it would strand two pins, and adds no step to Undo" {
+  tab = open_tab("/")
+  pin(tab, 0, 0)
+  pin(tab, 36, 36)
+  before = bars(tab)
+  tab.click("Clear")
+  expect bars(tab) == before and pinned(tab) == "CE"
+  expect tab.is_visible(
+    "That leaves no way from pin to pin that follows the line and leaps a fifth at most. "
+      + "Unpin a note, or allow bigger leaps."
+  )
+
+  tab.click("Undo")
+  expect pinned(tab) == "C"
 }

@@ -120,8 +120,6 @@ The page gives each pitch and each step a cost, and searches for the tune with t
 - **Only a pin is sure to keep a note.** Nothing limits how long a run of changed notes beside a
   stroke or a copy can be, so pin both bars to be sure of keeping a repeat.
 - The line is read once for each eighth note, so a smaller wiggle is neither shown nor sung.
-- On a slow device with a wide range, the page may miss some of a quick stroke's points, so the line
-  strays from the pen's path (REVIEWS.md, bug 5).
 - How wide each named leap is, such as a fifth, is only tested.
 - The proofs cover the plain functions in rules/ and formats/. That the page calls those with what
   you did, and shows, plays and saves their answers, is tested.
@@ -216,6 +214,17 @@ The page gives each pitch and each step a cost, and searches for the tune with t
   brings back the sound that Undo replaced. Other steps leave the sound alone.
 - **An older link or saved tune** may step against a turn in the line beneath a held note. It opens
   with all its notes, and that turn is leveled.
+
+## Known limits
+
+- On a slow device with a wide range, the page may miss some of a quick stroke's points, so the line
+  strays from the pen's path.
+- A copy may flatten a bar beside it, and the page says only that it copied.
+- New limits, even looser ones, may rewrite an unpinned copy.
+- A screen reader gets the range's thumbs as numbers, and isn't told the lifted pen's row.
+- A faster tempo doesn't shorten a note that has begun.
+- Repeated refusals pile up over the sky on a phone.
+- Choosing an instrument in a second tab empties the first tab's Undo.
 
 ## The code
 

@@ -1,11 +1,11 @@
 // Changing one hill's chord.
-import test_tabs { BrowserTab, css, open_tab }
-import ./helpers { bars, drag_through, flight, written }
+import test_tabs { BrowserTab, open_tab }
+import ./helpers { bars, drag_through, flight, melody, sign, written }
 
 with test_tabs
 
 fn choose_chord(tab: BrowserTab, number: Int, label: Str) {
-  tab.click(css(".sign[aria-label^='Bar {number}:']"))
+  tab.click(sign(number))
   tab.click(label)
   expect tab.is_visible("Bar {number}: {label}")
 }
@@ -41,9 +41,10 @@ test "a note in the bar moves to suit its new chord" {
   tab = open_tab("/")
   tab.click("Clear")
   drag_through(tab, [(0, "E4"), (4, "E4")])
-  expect written(tab, 1) == "half E4, half rest"
+  expect written(tab, 1) == "half E4, half rest" and melody(tab) == "E"
+  expect tab.is_visible("Bar 1: C major")
   choose_chord(tab, 1, "F major")
-  expect written(tab, 1) == "half F4, half rest"
+  expect written(tab, 1) == "half F4, half rest" and melody(tab) == "F"
 }
 
 test "a level stretch that runs into the next bar stays where it is" {

@@ -1,7 +1,7 @@
 // Where the keyboard's pen sits.
 import random
 import test_tabs { BrowserTab, css, open_tab }
-import ./helpers { flight, press_all, sky, written }
+import ./helpers { copy_link, flight, is_on_row, press_all, sky, written, y_of_row }
 
 with test_tabs
 
@@ -34,14 +34,6 @@ test "the pen moves to a row of a new range, and stops at its top" {
     tab.press("up")
     expect pen_row(tab) == name
   }
-}
-
-// Rows are counted up from 0 to `top`, and a range of one note has its row halfway up the sky.
-fn is_on_row(tab: BrowserTab, row: Int, top: Int) -> Bool {
-  share = if top == 0 { 0.5 } else { F64(row) / F64(top) }
-
-  // A height is rounded to a thousandth of the sky, which is 0.29 in the picture.
-  (pen_y(tab) - (338.0 - 290.0 * share)).abs() < 0.3
 }
 
 // The range always begins at A3, which is key 12.
@@ -79,7 +71,7 @@ fn follow(steps: [Step]) {
 
     row = nearest_row(row, top, top_of(tab))
     top = top_of(tab)
-    expect is_on_row(tab, row, top)
+    expect is_on_row(pen_y(tab), y_of_row(row, top))
   }
 }
 
@@ -111,9 +103,7 @@ test "the pen starts on the middle row of a saved or linked tune's range" {
   tab = open_tab("/")
   set_top(tab, top)
   tab.reload()
-  expect is_on_row(tab, middle, top)
-  tab.click("Share")
-  tab.click("Copy a link")
-  link = "/#" + ((tab.copied() else "").cut('#').1 else "")
-  expect is_on_row(open_tab(link, browser: "friend"), middle, top)
+  expect is_on_row(pen_y(tab), y_of_row(middle, top))
+  friend = open_tab(copy_link(tab), browser: "friend")
+  expect is_on_row(pen_y(friend), y_of_row(middle, top))
 }

@@ -4,26 +4,37 @@ import test_tabs { BrowserTab, css, open_tab }
 
 pub const sky = css("#sky")
 
-// The notes of the range that a first visit has, from the bottom of the sky to the top.
-const rows = ["A3", "B3", "C4", "D4", "E4", "F4", "G4", "A4", "B4", "C5", "D5", "E5"]
+// A voice's notes, from the bottom of the sky to the top. A first visit has the Mezzo's.
+const mezzo_rows = ["A3", "B3", "C4", "D4", "E4", "F4", "G4", "A4", "B4", "C5", "D5", "E5"]
+pub const tenor_rows = ["C3", "D3", "E3", "F3", "G3", "A3", "B3", "C4", "D4", "E4", "F4", "G4"]
 
 pub fn x_of(slot: Int) -> F64 { F64(70 + 20 * slot) }
 
-pub fn y_of(row: Str) -> F64 {
-  338.0 - 290.0 * F64(rows.find(row) else panic("no such row")) / 11.0
+// Rows are counted up from 0 to `top`, and a range of one note has its row halfway up the sky.
+pub fn y_of_row(row: Int, top: Int) -> F64 {
+  338.0 - 290.0 * if top == 0 { 0.5 } else { F64(row) / F64(top) }
 }
 
-pub fn point(tab: BrowserTab, slot: Int, row: Str) { tab.point_at(sky, x_of(slot), y_of(row)) }
+pub fn y_of(name: Str, rows: [Str] = mezzo_rows) -> F64 {
+  y_of_row(rows.find(name) else panic("no such row"), rows.size - 1)
+}
 
-pub fn press_through(tab: BrowserTab, places: [(Int, Str)]) {
-  for i, (slot, row) in places {
-    point(tab, slot, row)
+// A height is rounded to a thousandth of the sky, which is 0.29 in the picture.
+pub fn is_on_row(y: F64?, row_y: F64) -> Bool { y is some(it) and (it - row_y).abs() < 0.3 }
+
+pub fn point(tab: BrowserTab, slot: Int, name: Str, rows: [Str] = mezzo_rows) {
+  tab.point_at(sky, x_of(slot), y_of(name, rows: rows))
+}
+
+pub fn press_through(tab: BrowserTab, places: [(Int, Str)], rows: [Str] = mezzo_rows) {
+  for i, (slot, name) in places {
+    point(tab, slot, name, rows: rows)
     if i == 0 { tab.pointer_down() }
   }
 }
 
-pub fn drag_through(tab: BrowserTab, places: [(Int, Str)]) {
-  press_through(tab, places)
+pub fn drag_through(tab: BrowserTab, places: [(Int, Str)], rows: [Str] = mezzo_rows) {
+  press_through(tab, places, rows: rows)
   tab.pointer_up()
 }
 
@@ -55,7 +66,7 @@ pub fn slots_of(tab: BrowserTab, class: Str) -> List<Int> {
 }
 
 pub fn bead_at(slot: Int, class: Str) -> Text {
-  css("{class}[transform^='translate({70 + 20 * slot} ']")
+  css("{class}[transform^='translate({x_of(slot).to_fixed(0)} ']")
 }
 
 // Sweeps the Pin tool from one slot to another, and picks up the pen again.
@@ -70,6 +81,13 @@ pub fn sign(number: Int) -> Text { css(".sign[aria-label^='Bar {number}:']") }
 pub fn copy_bar(tab: BrowserTab, from: Int, to: Int) {
   tab.click(sign(from))
   tab.click("Copy to bar {to}")
+}
+
+// Copies a link to the open tune, and returns it as an address that a tab can visit.
+pub fn copy_link(tab: BrowserTab) -> Text {
+  tab.click("Share")
+  tab.click("Copy a link")
+  "/#" + ((tab.copied() else "").cut('#').1 else "")
 }
 
 pub fn bar_button(number: Int) -> Text { css(`[data-tip="Play from bar ` + "{number}" + `"]`) }

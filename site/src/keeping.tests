@@ -1,7 +1,7 @@
 // Undoing and redoing "Keep it", which is the one step that has a sound.
 import random
 import test_tabs { BrowserTab, css, open_tab }
-import ./helpers { bars, melody, opening_melody }
+import ./helpers { bars, copy_link, melody, opening_melody }
 
 with test_tabs
 
@@ -25,9 +25,7 @@ fn link_to(landscape: Str) -> Text {
   friend.click(landscape)
   friend.click("Music box")
   friend.type("Tempo", "60")
-  friend.click("Share")
-  friend.click("Copy a link")
-  "/#" + ((friend.copied() else "").cut('#').1 else "")
+  copy_link(friend)
 }
 
 fn keep(tab: BrowserTab, link: Str) {

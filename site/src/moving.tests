@@ -1,14 +1,11 @@
 // Choosing and moving a note with the Note tool, by pointer.
 import test_tabs { BrowserTab, css, open_tab }
 import ./helpers {
-  bars, chosen, drag_through, flight, flight_ys, melody, opening_melody, pin, pinned, point,
-  press_through, sky, with_note_tool, written, x_of, y_of,
+  bars, chosen, drag_through, flight, flight_ys, is_on_row, melody, opening_melody, pin, pinned,
+  point, press_through, sky, with_note_tool, written, x_of, y_of,
 }
 
 with test_tabs
-
-// A height is rounded to a thousandth of the sky, which is 0.29 in the picture.
-fn is_on_row(y: F64?, row: Str) -> Bool { y is some(it) and (it - y_of(row)).abs() < 0.35 }
 
 fn moved_slots(before: Map<Int, F64>, after: Map<Int, F64>) -> List<Int> {
   List.filled_by(64, slot => slot).filter(slot => before.get(slot) != after.get(slot))
@@ -31,7 +28,7 @@ test "a press chooses a note, and a drag moves just that note, against its chord
   expect pinned(tab) == "A" and chosen(tab) == "A"
   line = flight_ys(tab)
   expect moved_slots(drawn, line) == [8, 9]
-  expect is_on_row(line.get(8), "A4") and is_on_row(line.get(9), "A4")
+  expect is_on_row(line.get(8), y_of("A4")) and is_on_row(line.get(9), y_of("A4"))
 
   tab.click("Undo")
   expect is_untouched(tab) and flight_ys(tab) == drawn and chosen(tab) == "G"

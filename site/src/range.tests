@@ -1,25 +1,23 @@
 // What a new range does to the line beneath a pin.
-import test_tabs { BrowserTab, css, open_tab }
-import ./helpers { bars, flight, flight_ys, pin, pinned, sky, written, x_of }
+import test_tabs { BrowserTab, open_tab }
+import ./helpers {
+  bars, bead_at, drag_through, flight, flight_ys, pin, pinned, slots_of, tenor_rows, written, y_of,
+}
 
 with test_tabs
-
-const tenor_rows = ["C3", "D3", "E3", "F3", "G3", "A3", "B3", "C4", "D4", "E4", "F4", "G4"]
 
 fn tenor_row(name: Str) -> Int { tenor_rows.find(name) else panic("no such row") }
 
 // Each of the Tenor's notes, as its slot and its row, going by where it's drawn.
 fn tenor_notes(tab: BrowserTab) -> List<(Int, Int)> {
-  var notes = List<(Int, Int)>()
-  for slot in 0..24 {
-    bead = css(".bead[transform^='translate({70 + 20 * slot} ']")
-    if tab.count(bead) == 0 { continue }
-    y = tab.attribute(bead, "transform")?.replace(")", "").cut(' ').1?.to_float()
+  slots_of(tab, ".bead").map(slot => {
+    y = tab.attribute(bead_at(slot, ".bead"), "transform")?.replace(")", "").cut(' ').1?.to_float()
       else panic("a note has a place")
-    notes.push((slot, ((338.0 - y) * 11.0 / 290.0).round().to_int_clamped(0, 11)))
-  }
 
-  notes
+    // A note is drawn on a whole pixel.
+    row = tenor_rows.find_where(name => (y - y_of(name, rows: tenor_rows)).abs() < 1.0)
+    (slot, row else panic("a note is on a row"))
+  })
 }
 
 test "a new voice puts the line on a pin's row, so a rising drag through the pin never falls" {
@@ -32,12 +30,7 @@ test "a new voice puts the line on a pin's row, so a rising drag through the pin
   expect pinned(tab) == "D" and written(tab, 2).ends_with("dotted quarter D4, eighth rest")
   expect flight_ys(tab) == wanted
 
-  for i, (slot, name) in [(4, "G3"), (13, "D4"), (19, "G4")] {
-    tab.point_at(sky, x_of(slot), 338.0 - 290.0 * F64(tenor_row(name)) / 11.0)
-    if i == 0 { tab.pointer_down() }
-  }
-
-  tab.pointer_up()
+  drag_through(tab, [(4, "G3"), (13, "D4"), (19, "G4")], rows: tenor_rows)
   along = tenor_notes(tab).filter(it => 4 <= it.0 <= 19).map(it => it.1)
   expect along == along.sorted() and along[0] < tenor_row("D4") < along[along.size - 1]
   tab.click("Undo")

@@ -13,16 +13,6 @@ test "a landscape brings its chords, and one hill's chord can be changed" {
   expect tab.count(css(".hill.minor")) == 5
 }
 
-test "a note moves to suit a new chord" {
-  tab = open_tab("/")
-  tab.click("Clear")
-  drag_through(tab, [(0, "E4"), (4, "E4")])
-  expect melody(tab) == "E"
-  tab.click("Bar 1: C major")
-  tab.click("F major")
-  expect melody(tab) == "F"
-}
-
 test "a voice sets the range, and the slider follows it and Undo" {
   tab = open_tab("/")
   tab.type("Voice", "Bass")

@@ -1,6 +1,6 @@
 import codec
 import test_tabs { BrowserTab, css, open_blank_tab, open_tab }
-import ./helpers { melody, opening_melody, pin, pinned }
+import ./helpers { copy_link, melody, opening_melody, pin, pinned }
 
 with test_tabs
 
@@ -9,9 +9,7 @@ fn link_from_friend() -> (Text, Text) {
   friend = open_tab("/", browser: "friend")
   friend.click("Peaks")
   friend.type("Tempo", "80")
-  friend.click("Share")
-  friend.click("Copy a link")
-  ("/#" + ((friend.copied() else "").cut('#').1 else ""), melody(friend))
+  (copy_link(friend), melody(friend))
 }
 
 fn with_empty_sky() -> BrowserTab {

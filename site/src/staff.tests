@@ -3,12 +3,12 @@ import ./helpers { written }
 
 with test_tabs
 
-fn sign(slot: Int, part: Str) -> Text {
+fn symbol_part(slot: Int, part: Str) -> Text {
   css(".symbol[transform='translate({70 + 20 * slot})'] {part}")
 }
 
 fn head_place(tab: BrowserTab, slot: Int) -> Text {
-  tab.attribute(sign(slot, "ellipse"), "transform") else ""
+  tab.attribute(symbol_part(slot, "ellipse"), "transform") else ""
 }
 
 test "each bar is written out in full" {
@@ -24,11 +24,13 @@ test "notes are drawn on their lines, with their beams, dots and ledger lines" {
   tab = open_tab("/")
 
   // Middle C is one line below the treble staff, and E is on its bottom line.
-  expect head_place(tab, 0).starts_with("translate(0 24)") and tab.count(sign(0, ".ledger")) == 1
-  expect head_place(tab, 2).starts_with("translate(0 16)") and tab.count(sign(2, ".ledger")) == 0
-  expect tab.count(sign(2, ".beam")) == 1 and tab.count(css(".beam")) == 7
-  expect tab.count(sign(56, ".hollow")) == 1 and tab.count(css(".hollow")) == 2
-  expect tab.count(sign(12, ".dot")) == 1 and tab.count(css(".dot")) == 4
+  expect head_place(tab, 0).starts_with("translate(0 24)")
+    and tab.count(symbol_part(0, ".ledger")) == 1
+  expect head_place(tab, 2).starts_with("translate(0 16)")
+    and tab.count(symbol_part(2, ".ledger")) == 0
+  expect tab.count(symbol_part(2, ".beam")) == 1 and tab.count(css(".beam")) == 7
+  expect tab.count(symbol_part(56, ".hollow")) == 1 and tab.count(css(".hollow")) == 2
+  expect tab.count(symbol_part(12, ".dot")) == 1 and tab.count(css(".dot")) == 4
 }
 
 test "a low voice is written in the bass clef" {
@@ -40,7 +42,8 @@ test "a low voice is written in the bass clef" {
 
 test "each length of rest has its own sign" {
   tab = open_tab("/")
-  expect tab.count(sign(15, ".eighth-rest")) == 1 and tab.count(sign(62, ".quarter-rest")) == 1
+  expect tab.count(symbol_part(15, ".eighth-rest")) == 1
+    and tab.count(symbol_part(62, ".quarter-rest")) == 1
   tab.click("Clear")
   expect tab.count(css(".whole-rest")) == 8
 }

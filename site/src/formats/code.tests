@@ -1,4 +1,5 @@
 import ../rules/flights { opening_song, random_flight }
+import ../rules/samples { song_of }
 
 const sample = encode(Piece { song: opening_song(), playback: Playback {} })
 
@@ -13,7 +14,7 @@ test "a piece reads back" (
   pinned: Slot,
 ) {
   set_time_limit(120s)
-  made = Song.blank().with_limits(within)?.with_style(manner)?.redrawn(drawn) else panic("refused")
+  made = song_of(drawn, within: within, manner: manner)
   piece = Piece { song: made.with_pins(pinned, pinned + 8, true), playback }
   expect decode(encode(piece)) == piece
 }
@@ -83,7 +84,7 @@ test "an older tune that steps against a turn in its line opens with every note"
 // The line beneath a held note used to be free, so this gives it any heights at all.
 test "every older tune opens with its own notes" (seed: u64, heights: [Height; 64]) {
   set_time_limit(120s)
-  made = Song.blank().redrawn(random_flight(seed)) else panic("refused")
+  made = song_of(random_flight(seed))
   var numbers = numbers_for(Piece { song: made, playback: Playback {} })
   for note in made.tune.notes {
     for slot in note.start + 1..note.end() { numbers[first_height + slot] = heights[slot] }

@@ -1,6 +1,7 @@
 import ../rules/flights { random_flight }
 import ../rules/limits { Limits }
 import ../rules/line { Line }
+import ../rules/samples { song_of }
 import ../rules/style { Style }
 
 // A reader that's written from the MIDI standard, and panics at anything unexpected.
@@ -93,7 +94,7 @@ test "a MIDI file reads back as the tune, its chords and its tempo" (
 ) {
   set_time_limit(120s)
   drawn = each(scribble, random_flight(seed), [none; 64])
-  made = Song.blank().with_limits(within)?.with_style(manner)?.redrawn(drawn) else panic("refused")
+  made = song_of(drawn, within: within, manner: manner)
   tracks = tracks_of(encode(made, playback))
   expect tracks.all(it => it.end == 8 * 4 * 96)
   expect tracks[0].microseconds == 60_000_000 / playback.tempo and tracks[0].notes.is_empty()

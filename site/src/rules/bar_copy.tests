@@ -2,6 +2,7 @@ import ./flights { opening_song, random_flight }
 import ./helpers { can_be_sung }
 import ./line { Slot, empty_line }
 import ./pitch { pitch_name }
+import ./samples { busiest_song, song_of, song_with }
 
 // A plain model, which is written from README.md. It counts slots, and gives a bar's notes their
 // places within the bar.
@@ -76,7 +77,7 @@ test "copies agree with the model, one after another, among pins and on any line
 ) {
   set_time_limit(120s)
   drawn = each(scribble, random_flight(seed))
-  var song = Song.blank().with_limits(within)?.redrawn(drawn) else panic("refused")
+  var song = song_of(drawn, within: within)
   for step in steps {
     song = match step {
       :repeat(from, distance) => checked_copy(song, from, (from + distance) % 8)
@@ -111,8 +112,7 @@ test "a bar isn't copied beside itself if the step back to its start goes agains
   var drawn = empty_line
   for slot, height in [500, 500, 500, 500, 640, 560, 480, 400] { drawn[slot] = height }
   notes = [Note { start: 0, length: :half, pitch: 18 }, Note { start: 4, length: :half, pitch: 19 }]
-  tune = Tune.checked(Song.blank().tune.limits, drawn, notes) else panic("refused")
-  song = Song { ..Song.blank(), tune }
+  song = song_with(drawn, notes)
   expect copy_bar(song, 0, 1) == :cannot_join and names(checked_copy(song, 0, 2), 2) == "G4 A4"
 }
 
@@ -126,11 +126,7 @@ test "an empty copy is refused if it would leave two pins too far apart" {
 
 test "copies agree with the model in the busiest tune, over the widest range" {
   set_time_limit(120s)
-  var drawn = empty_line
-  for slot in 0..64 { drawn[slot] = slot * 389 % 1001 }
-  within = Limits { low: 0, high: 28, leap: each(:step, :octave) }
-  song = Song.blank().with_limits(within)?.redrawn(drawn) else panic("refused")
-  expect song.tune.notes.size == 64
+  song = busiest_song(each(:step, :octave))
   for to in 0..8 {
     if to != 3 { _ = checked_copy(song, 3, to) }
   }

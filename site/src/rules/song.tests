@@ -3,6 +3,7 @@ import ./helpers { can_be_sung }
 import ./limits { Leap }
 import ./line { Height, Slot, empty_line }
 import ./pitch { pitch_name }
+import ./samples { song_of }
 
 const octave = Limits { low: 14, high: 21, leap: :step }
 
@@ -12,13 +13,11 @@ fn line_of(heights: [Height?]) -> Line {
   drawn
 }
 
-fn song_of(drawn: Line, within: Limits = octave) -> Song {
-  Song.blank().with_limits(within)?.redrawn(drawn) else panic("refused with nothing pinned")
-}
-
 fn names(song: Song) -> Text { song.tune.notes.map(it => pitch_name(it.pitch)).join(" ") }
 
-fn scale() -> Song { song_of(line_of([0, 143, 286, 429, 571, 714, 857, 1000])) }
+fn scale() -> Song {
+  song_of(line_of([0, 143, 286, 429, 571, 714, 857, 1000]), within: octave)
+}
 
 fn scale_with_pinned_ends() -> Song { scale().with_pins(0, 0, true).with_pins(7, 7, true) }
 
@@ -31,7 +30,7 @@ test "with nothing pinned, any line can be sung" (drawn: Line, within: Limits, m
 
 test "pins never stand in the way of a new style" (drawn: Line, pinned: [Slot; 6], manner: Style) {
   set_time_limit(120s)
-  var song = song_of(drawn)
+  var song = song_of(drawn, within: octave)
   for slot in pinned { song = song.with_pins(slot, slot, true) }
   expect song.with_style(manner)?.pins() == song.pins()
 }
@@ -109,8 +108,7 @@ test "no step goes against the way that the line is moving" (moves: [Move; 63], 
   set_time_limit(120s)
   var heights: List<Height> = [500]
   for i, move in moves { heights.push((heights[i] + move).clamp(0, 1000)) }
-  made = Song.blank().with_style(manner)?.redrawn(line_of(heights.map(it => some(it))))
-    else panic("refused")
+  made = song_of(line_of(heights.map(it => some(it))), manner: manner)
   heard = List.filled_by(slot_count, slot => made.tune.note_at(slot)?.pitch else panic("silent"))
   for slot in 1..slot_count {
     expect (heard[slot] - heard[slot - 1]) * (heights[slot] - heights[slot - 1]) >= 0

@@ -3,6 +3,7 @@ import ./flights { random_flight }
 import ./limits { Limits }
 import ./line { Bar, Height, Slot, empty_line }
 import ./note { Note }
+import ./samples { busiest_song, song_of }
 import ./song { Song }
 import ./stroke { LineTool, Point, dragged, middle_tick }
 import ./style { Style }
@@ -69,7 +70,7 @@ test "no stroke or copy changes a note beyond one that stayed, however the tune 
   steps: [Step; 6],
 ) {
   set_time_limit(120s)
-  fitted = Song.blank().with_limits(within)?.redrawn(random_flight(seed)) else panic("refused")
+  fitted = song_of(random_flight(seed), within: within)
 
   // Under another style's chords, many of the notes would rather be somewhere else.
   var song = Song { ..fitted, style: manner }
@@ -78,11 +79,7 @@ test "no stroke or copy changes a note beyond one that stayed, however the tune 
 
 test "a change spreads from note to note in the busiest tune, over the widest range" {
   set_time_limit(120s)
-  var drawn = empty_line
-  for slot in 0..64 { drawn[slot] = slot * 389 % 1001 }
-  within = Limits { low: 0, high: 28, leap: each(:step, :octave) }
-  var song = Song.blank().with_limits(within)?.redrawn(drawn) else panic("refused")
-  expect song.tune.notes.size == 64
+  var song = busiest_song(each(:step, :octave))
   for tool in [LineTool.bend, :draw, :erase] {
     for start in [0, 30, 63] { song = checked_step(song, :stroke(tool, start, -3, 0, 1000)) }
   }

@@ -1,6 +1,7 @@
 import ./flights { opening_song }
 import ./helpers { can_be_sung }
 import ./line { empty_line }
+import ./samples { song_of }
 
 // Draws through points that are given as a slot and a height.
 fn drawn(points: [(Slot, Height)], over: Line = empty_line) -> Line {
@@ -103,7 +104,7 @@ test "a rising drag never falls, whichever way it's drawn" (
 test "a bend fades out over three slots, and stops at the top of the sky" {
   var level = empty_line
   level[..15].fill(500)
-  before = Song.blank().redrawn(level) else panic("refused")
+  before = song_of(level)
   (to, expected) =
     each((300, "500 520 560 630 700 700 700"), (900, "500 580 740 1000 1000 1000 1000"))
   places = [100, to].map(height => Point { tick: middle_tick(5), height })

@@ -4,6 +4,7 @@ import ./limits { Limits, Voice }
 import ./line { Height, empty_line }
 import ./pitch { midi_number }
 import ./rhythm { Pace }
+import ./samples { song_of }
 import ./song { Song }
 import ./style { Landscape, Style }
 
@@ -67,8 +68,7 @@ fn tallies(landscape: Landscape, pace: Pace) -> (Tally, Tally) {
     within = Limits { low: voice.low, high: voice.high, leap: :octave }
     manner = Style { landscape, chords: landscape.chords, pace, variation: flight % 2 * flight }
 
-    made = Song.blank().with_limits(within)?.with_style(manner)?.redrawn(random_flight(u64(flight)))
-      else panic("refused")
+    made = song_of(random_flight(u64(flight)), within: within, manner: manner)
     chosen.add(made, made.tune.notes.map(it => it.pitch))
     tasteless.add(made, nearest_keys(made))
   }
@@ -100,7 +100,7 @@ test "a long note on a strong beat is in its own bar's chord, if that's near the
   var drawn = empty_line
   for i, height in heights { drawn[4 * i..4 * i + 3].fill(height) }
   within = Limits { low: 14, high: 21, leap: :octave }
-  made = Song.blank().with_limits(within)?.with_style(manner)?.redrawn(drawn) else panic("refused")
+  made = song_of(drawn, within: within, manner: manner)
   for note in made.tune.notes.filter(it => it.start % 4 == 0 and it.length.slots == 3) {
     harmony = triad(manner.chords[note.start / 8])
     in_chord = within.pitches().filter(key => harmony.has(midi_number(key) % 12))
@@ -116,7 +116,7 @@ test "a bar's strong beats move to its new chord, though the notes around it can
   harmony = Chord.all[each(0..6)]
   var strong_notes = 0, in_chord = 0
   for flight in 0..42 {
-    before = Song.blank().redrawn(random_flight(u64(flight))) else panic("refused")
+    before = song_of(random_flight(u64(flight)))
     for hill in 0..8 {
       if before.style.chords[hill] == harmony { continue }
       after = before.with_chord(hill, harmony) else panic("refused")

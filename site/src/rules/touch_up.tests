@@ -1,6 +1,7 @@
 import ./flights { opening_song, random_flight }
 import ./line { Line, Slot, empty_line, slot_count }
 import ./pitch { midi_number }
+import ./samples { song_of, song_with }
 
 // A plain model, which is written from README.md. A note is its start, its eighths, its pitch and
 // its pin.
@@ -119,7 +120,7 @@ test "touch-ups agree with the model, one after another, on any line" (
   }
 
   drawn = each(scribble, flight, faint)
-  var song = Song.blank().with_limits(within)?.redrawn(drawn) else panic("refused")
+  var song = song_of(drawn, within: within)
   if song.tune.notes.is_empty() { return }
   for step in steps {
     :nudge(place, _) | :cut(place) | :tie(place) = step
@@ -141,8 +142,7 @@ fn longest_scale(foot: Int) -> Song {
     notes.push(Note { start: slot, length: :eighth, pitch, is_pinned: true })
   }
 
-  tune = Tune.checked(Limits { low: 0, high: 28, leap: :octave }, line, notes) else panic("refused")
-  Song { ..Song.blank(), tune }
+  song_with(line, notes, within: Limits { low: 0, high: 28, leap: :octave })
 }
 
 test "the line has room to give way, even along the whole range" {
@@ -173,6 +173,5 @@ test "a dotted half and an eighth can't be joined" {
     Note { start: 0, length: :dotted_half, pitch: 14 },
     Note { start: 6, length: :eighth, pitch: 14 },
   ]
-  tune = Tune.checked(Song.blank().tune.limits, line, notes) else panic("refused")
-  expect touch_up(Song { ..Song.blank(), tune }, 0, :join) == :refused(:odd_length(7))
+  expect touch_up(song_with(line, notes), 0, :join) == :refused(:odd_length(7))
 }

@@ -1,4 +1,4 @@
-// The songs that the tests of rules/ and formats/ start from.
+// The songs that the tests of rules/ and formats/ start from, and a short way to read a line.
 import ./limits { Leap, Limits }
 import ./line { Line, empty_line }
 import ./note { Note }
@@ -30,4 +30,9 @@ pub fn busiest_song(leap: Leap) -> Song {
   song = song_of(drawn, within: Limits { low: 0, high: 28, leap })
   expect song.tune.notes.size == 64
   song
+}
+
+// The start of a line, with a dash for each breath.
+pub fn first_heights(heights: Line) -> Text {
+  heights[..7].map(it => it.map(n => "{n}") else "-").join(" ")
 }

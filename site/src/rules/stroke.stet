@@ -1,9 +1,12 @@
 // One press and drag of the pen, and what it does to a song.
-import ./line { Height, Line, Slot, max_height, slot_count }
+import ./line { Height, Line, Slot, slot_count }
 import ./note { Note }
 import ./song { Song, keeps_pins }
 import ./spread { spreads_from_line }
-import ./tune { Tune, rising_stretch_never_falls }
+import ./tools/bend { bends, bent }
+import ./tools/draw { drawn_over, draws }
+import ./tools/erase { erased_from, erases }
+import ./tune { rising_stretch_never_falls }
 
 part proofs/stroke
 
@@ -35,7 +38,7 @@ pub type Stroke {
   pub readonly from: Point,
   pub readonly to: Point,
   // The pen's height when it last passed the middle of each slot.
-  trail: [Height; slot_count],
+  pub readonly trail: [Height; slot_count],
 }
 
 pub fn Stroke.new(tool: LineTool, from: Point) -> Stroke {
@@ -148,22 +151,22 @@ fn Stroke.swept_pins(self, song: Song) -> Song {
 pub fn Stroke.line_for(self, song: Song) -> Line {
   claim every slot in 0..slot_count {
     match @tool {
-      :draw => @draws(song.tune.line, slot, result[slot])
-      :bend => @bends(song.tune, slot, result[slot])
-      :erase => result[slot] == if @sweeps(slot) { none } else { song.tune.line[slot] }
+      :draw => draws(self, song.tune.line, slot, result[slot])
+      :bend => bends(self, song.tune, slot, result[slot])
+      :erase => erases(self, song.tune.line, slot, result[slot])
       :pin => result[slot] == song.tune.line[slot]
     }
   }
 
   match @tool {
-    :draw => @drawn_over(song.tune.line)
-    :bend => @bent(song.tune)
-    :erase => @erased_from(song.tune.line)
+    :draw => drawn_over(self, song.tune.line)
+    :bend => bent(self, song.tune)
+    :erase => erased_from(self, song.tune.line)
     :pin => song.tune.line
   }
 }
 
-spec fn Stroke.sweeps(self, slot: Slot) -> Bool {
+pub spec fn Stroke.sweeps(self, slot: Slot) -> Bool {
   (start, end) = (@from.tick / ticks_per_slot, @to.tick / ticks_per_slot)
   start <= slot <= end or end <= slot <= start
 }
@@ -189,83 +192,4 @@ spec fn Stroke.meets(self, note: Note) -> Bool {
 
 spec fn Stroke.is_sooner(self, note: Note, other: Note) -> Bool {
   if @from.tick <= @to.tick { note.start < other.start } else { note.start > other.start }
-}
-
-// Draw leaves the pen's trail, and a breath where it's lifted. A tap does nothing, and a stroke
-// that begins in the breath next to a phrase keeps that breath.
-spec fn Stroke.draws(self, before: Line, slot: Slot, height: Height?) -> Bool {
-  (start, end) = (@from.slot(), @to.slot())
-  if start == end or not @sweeps(slot) { return height == before[slot] }
-  behind = start - (end - start).clamp(-1, 1)
-  is_breath = before[start] is none and 0 <= behind < slot_count and before[behind] is not none
-  if slot == end or (slot == start and is_breath) { height is none } else { height == @trail[slot] }
-}
-
-// Bend moves the line beneath the held note as far as the pen moved, and the three slots on each
-// side the same way, but no farther. It neither draws nor erases, and a pinned note doesn't give.
-spec fn Stroke.bends(self, tune: Tune, slot: Slot, height: Height?) -> Bool {
-  (some(before), some(after)) = (tune.line[slot], height) else return height == tune.line[slot]
-  pulled = (before + @to.height - @from.height).clamp(0, max_height)
-  (tune.line[@from.slot()] is not none or after == before) and every note in tune.notes {
-    if note.covers(@from.slot()) {
-      if note.is_pinned {
-        after == before
-      } else if note.covers(slot) {
-        after == pulled
-      } else if note.start - 3 <= slot < note.end() + 3 {
-        min(before, pulled) <= after <= max(before, pulled)
-      } else {
-        after == before
-      }
-    }
-  }
-}
-
-fn Stroke.erased_from(self, before: Line) -> Line {
-  var line = before
-  line[@first_slot()..@last_slot() + 1].fill(none)
-  line
-}
-
-// The line moves all the way beneath the note that's held, and by these percentages beside it.
-const bend_shares = [100, 65, 30, 10]
-
-fn Stroke.bent(self, tune: Tune) -> Line {
-  claim every slot in 0..slot_count { @bends(tune, slot, result[slot]) }
-
-  note = tune.note_at(@from.slot()) else return tune.line
-  if note.is_pinned { return tune.line }
-  var line = tune.line
-  for slot, drawn in tune.line {
-    height = drawn else continue
-    distance = max(max(note.start - slot, slot + 1 - note.end()), 0)
-    share = bend_shares.get(distance) else continue
-    line[slot] = (height + (@to.height - @from.height) * share / 100).clamp(0, max_height)
-  }
-
-  line
-}
-
-fn Stroke.drawn_over(self, before: Line) -> Line {
-  // Lifting the pen leaves a breath, and nothing outside the stroke changes.
-  claim if @from.slot() != @to.slot() { result[@to.slot()] is none }
-  claim every slot in 0..slot_count {
-    @first_slot() <= slot <= @last_slot() or result[slot] == before[slot]
-  }
-
-  claim every slot in 0..slot_count { @draws(before, slot, result[slot]) }
-
-  (start, end) = (@from.slot(), @to.slot())
-  if start == end { return before }
-  var line = before
-  for slot in @first_slot()..=@last_slot() { line[slot] = @trail[slot] }
-  line[end] = none
-
-  // The pen often comes down just where it was lifted, which mustn't fill in that breath.
-  behind = if start < end { start - 1 } else { start + 1 }
-  if before[start] is none and 0 <= behind < slot_count and before[behind] is not none {
-    line[start] = none
-  }
-
-  line
 }

@@ -1,36 +1,5 @@
 import ./flights { opening_song }
 import ./helpers { can_be_sung }
-import ./line { empty_line }
-import ./samples { song_of }
-
-// Draws through points that are given as a slot and a height.
-fn drawn(points: [(Slot, Height)], over: Line = empty_line) -> Line {
-  places = points.map(((slot, height)) => Point { tick: middle_tick(slot), height })
-  var stroke = Stroke(:draw, places[0])
-  for place in places { stroke.move_to(place) }
-  stroke.drawn_over(over)
-}
-
-fn opening(heights: Line) -> Text {
-  heights[..7].map(it => it.map(n => "{n}") else "-").join(" ")
-}
-
-test "a quick stroke is filled in, and ends in a breath in either direction" {
-  expect opening(drawn([(1, 100), (5, 500)])) == "- 100 200 300 400 - -"
-  expect opening(drawn([(5, 500), (1, 100)])) == "- - 200 300 400 500 -"
-}
-
-test "doubling back takes back what was drawn" {
-  expect opening(drawn([(0, 0), (6, 600), (3, 900)])) == "0 100 200 - - - -"
-}
-
-test "a tap draws nothing" { expect drawn([(2, 100), (2, 900)]) == empty_line }
-
-test "the next stroke keeps a breath, unless it starts on the line" {
-  first = drawn([(0, 100), (3, 100)])
-  expect opening(drawn([(3, 700), (6, 700)], over: first)) == "100 100 100 - 700 700 -"
-  expect opening(drawn([(2, 700), (6, 700)], over: first)) == "100 100 700 700 700 700 -"
-}
 
 data Gesture { tool: LineTool, from: Point, through: Point, to: Point }
 
@@ -99,16 +68,6 @@ test "a rising drag never falls, whichever way it's drawn" (
   after = dragged(:draw, places).applied_to(opening_song()) else panic("refused")
   along = after.tune.notes.filter(it => left <= it.start <= right).map(it => it.pitch)
   expect left == right or along == along.sorted()
-}
-
-test "a bend fades out over three slots, and stops at the top of the sky" {
-  var level = empty_line
-  level[..15].fill(500)
-  before = song_of(level)
-  (to, expected) =
-    each((300, "500 520 560 630 700 700 700"), (900, "500 580 740 1000 1000 1000 1000"))
-  places = [100, to].map(height => Point { tick: middle_tick(5), height })
-  expect opening(dragged(:bend, places).line_for(before)) == expected
 }
 
 test "a note from before a rising drag isn't held into it, to step down there" {

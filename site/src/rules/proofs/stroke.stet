@@ -63,7 +63,7 @@ pub proof fn rising_drag_never_falls(
   stroke = dragged(:draw, drag)
   (from, to) = (after.tune.notes[earlier].start, after.tune.notes[later].start)
   prove after.tune.line[from] is not none and after.tune.line[to] is not none
-  prove every slot in from..=to { stroke.draws(before.tune.line, slot, after.tune.line[slot]) }
+  prove every slot in from..=to { draws(stroke, before.tune.line, slot, after.tune.line[slot]) }
   prove every slot in from..=to {
     after.tune.line[slot] == stroke.trail[slot] and slot != stroke.to.slot()
   }

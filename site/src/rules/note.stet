@@ -20,4 +20,7 @@ pub fn Note.end(self) -> Int { @start + @length.slots }
 
 pub fn Note.covers(self, slot: Int) -> Bool { @start <= slot < @end() }
 
+// Whether it covers any slot from `first` to `last`.
+pub fn Note.sounds_in(self, first: Int, last: Int) -> Bool { @start <= last and first < @end() }
+
 pub fn Note.bar(self) -> Bar { @start / slots_per_bar }

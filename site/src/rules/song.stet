@@ -173,7 +173,7 @@ pub fn Song.with_pins(self, first: Int, last: Int, is_pinned: Bool) -> Song {
   }
 
   notes = @tune.notes.map(note => {
-    if note.start <= last and first < note.end() { Note { ..note, is_pinned } } else { note }
+    if note.sounds_in(first, last) { Note { ..note, is_pinned } } else { note }
   })
 
   tune = Tune.checked(@tune.limits, @tune.line, notes) else panic("no rule depends on a pin")

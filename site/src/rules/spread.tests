@@ -5,8 +5,10 @@ import ./line { Bar, Height, Slot, empty_line }
 import ./note { Note }
 import ./samples { busiest_song, song_of }
 import ./song { Song }
-import ./stroke { LineTool, Point, dragged, middle_tick }
+import ./stroke { Point, Stroke, dragged, middle_tick }
 import ./style { Style }
+import ./tools/line_tool { LineTool }
+import ./tools/pin { swept_pins }
 
 fn stays(note: Note, tune: Tune) -> Bool {
   tune.notes.any(it => (it.start, it.length, it.pitch) == (note.start, note.length, note.pitch))
@@ -39,19 +41,26 @@ fn expect_no_jump(first: Int, last: Int, before: Tune, after: Tune) {
 
 type Reach = Int where -10 <= it <= 10
 type Distance = Int where 1 <= it <= 7
-type Step = stroke(LineTool, Slot, Reach, Height, Height) | repeat(Bar, Distance)
+type Step = stroke(LineTool, Slot, Reach, Height, Height) | pin(Slot, Reach) | repeat(Bar, Distance)
+
+fn straight(start: Slot, reach: Reach, from: Height, to: Height) -> Stroke {
+  dragged([
+    Point { tick: middle_tick(start), height: from },
+    Point { tick: middle_tick((start + reach).clamp(0, 63)), height: to },
+  ])
+}
 
 fn checked_step(before: Song, step: Step) -> Song {
   match step {
     :stroke(tool, start, reach, from, to) => {
-      places = [
-        Point { tick: middle_tick(start), height: from },
-        Point { tick: middle_tick((start + reach).clamp(0, 63)), height: to },
-      ]
-
-      after = dragged(tool, places).applied_to(before) else return before
+      after = tool.applied(straight(start, reach, from, to), before) else return before
       moved = List.filled_by(64, i => i).filter(i => after.tune.line[i] != before.tune.line[i])
       expect_no_jump(moved.first() else 0, moved.last() else -1, before.tune, after.tune)
+      after
+    }
+    :pin(start, reach) => {
+      after = swept_pins(straight(start, reach, 0, 0), before)
+      expect before.tune.notes.all(it => stays(it, after.tune))
       after
     }
     :repeat(from, distance) => {
@@ -67,7 +76,7 @@ test "no stroke or copy changes a note beyond one that stayed, however the tune 
   seed: u64,
   within: Limits,
   manner: Style,
-  steps: [Step; 6],
+  steps: [Step; 9],
 ) {
   set_time_limit(120s)
   fitted = song_of(random_flight(seed), within: within)

@@ -1,12 +1,5 @@
-// One press and drag of the pen, and what it does to a song.
-import ./line { Height, Line, Slot, slot_count }
-import ./note { Note }
-import ./song { Song, keeps_pins }
-import ./spread { spreads_from_line }
-import ./tools/bend { bends, bent }
-import ./tools/draw { drawn_over, draws }
-import ./tools/erase { erased_from, erases }
-import ./tune { rising_stretch_never_falls }
+// One press and drag of the pen. What that does to a song is up to the tools, in tools/.
+import ./line { Height, Slot, slot_count }
 
 part proofs/stroke
 
@@ -22,35 +15,23 @@ pub fn middle_tick(slot: Slot) -> Tick { slot * ticks_per_slot + ticks_per_slot 
 
 expect middle_tick(0) == 50 and middle_tick(63) == 6350
 
-pub type LineTool = draw | bend | pin | erase
-
-// Note makes no stroke. It takes hold of one note, as a Grip.
-pub table Tool | label: Str | line_tool: LineTool? {
-  draw         | "Draw"     | :draw
-  bend         | "Bend"     | :bend
-  pin          | "Pin"      | :pin
-  erase        | "Erase"    | :erase
-  note         | "Note"     | none
-}
-
 pub type Stroke {
-  tool: LineTool,
   pub readonly from: Point,
   pub readonly to: Point,
   // The pen's height when it last passed the middle of each slot.
   pub readonly trail: [Height; slot_count],
 }
 
-pub fn Stroke.new(tool: LineTool, from: Point) -> Stroke {
-  claim result.tool == tool and result.from == from and result.to == from
+pub fn Stroke.new(from: Point) -> Stroke {
+  claim result.from == from and result.to == from
   claim every height in result.trail { height == from.height }
 
-  Stroke { tool, from, to: from, trail: [from.height; slot_count] }
+  Stroke { from, to: from, trail: [from.height; slot_count] }
 }
 
 // A quick hand skips slots between two events, so those are filled in along a straight line.
 pub fn Stroke.move_to(edit self, next: Point) {
-  claim @to == next and @from == old @from and @tool == old @tool
+  claim @to == next and @from == old @from
   claim has_moved(old self, self)
 
   (left, right) = if @to.tick < next.tick { (@to, next) } else { (next, @to) }
@@ -99,97 +80,7 @@ spec fn is_on_way(from: Point, to: Point, tick: Int, height: Int) -> Bool {
 pub fn Stroke.first_slot(self) -> Slot { min(@from.slot(), @to.slot()) }
 pub fn Stroke.last_slot(self) -> Slot { max(@from.slot(), @to.slot()) }
 
-// The slot whose note the pen is working on. A drawn line stops one short of the pen.
-pub fn Stroke.working_slot(self) -> Int {
-  match @tool {
-    :draw => @to.slot() - (@to.slot() - @from.slot()).clamp(-1, 1)
-    :bend => @from.slot()
-    :pin | :erase => @to.slot()
-  }
-}
-
-pub fn Stroke.pulls_on_pin(self, song: Song) -> Bool {
-  @tool == :bend and song.is_pinned_at(@from.slot())
-}
-
-// The song as it would be if the pen were lifted now, or none if its pins don't allow that.
-pub fn Stroke.applied_to(self, song: Song) -> Song? {
-  claim if @tool != :pin and result is some(after) { keeps_pins(song, after) }
-  claim if @tool != :pin and result is some(after) { spreads_from_line(song.tune, after.tune) }
-  claim if result is some(after) {
-    after.style == song.style and after.tune.limits == song.tune.limits
-  }
-
-  // A bend that begins on any part of a pinned note changes nothing at all.
-  claim if @tool == :bend and song.is_pinned_at(@from.slot()) { result == song }
-
-  // The new line is the tool's, except beneath a pin.
-  claim if result is some(after) {
-    every slot in 0..slot_count {
-      after.tune.line[slot]
-        == if song.is_pinned_at(slot) { song.tune.line[slot] } else { @line_for(song)[slot] }
-    }
-  }
-
-  claim if @tool == :pin {
-    result is some(after) and @has_swept_pins(song, after)
-  } else {
-    (result is not none) == song.has_tune_for(song.tune.limits, song.around_pins(@line_for(song)))
-  }
-
-  if @tool == :pin { @swept_pins(song) } else { song.redrawn(@line_for(song)) }
-}
-
-fn Stroke.swept_pins(self, song: Song) -> Song {
-  claim @has_swept_pins(song, result)
-
-  met = song.tune.notes.filter(note => note.start <= @last_slot() and @first_slot() < note.end())
-  first = (if @from.tick <= @to.tick { met.first() } else { met.last() }) else return song
-  song.with_pins(@first_slot(), @last_slot(), not first.is_pinned)
-}
-
-pub fn Stroke.line_for(self, song: Song) -> Line {
-  claim every slot in 0..slot_count {
-    match @tool {
-      :draw => draws(self, song.tune.line, slot, result[slot])
-      :bend => bends(self, song.tune, slot, result[slot])
-      :erase => erases(self, song.tune.line, slot, result[slot])
-      :pin => result[slot] == song.tune.line[slot]
-    }
-  }
-
-  match @tool {
-    :draw => drawn_over(self, song.tune.line)
-    :bend => bent(self, song.tune)
-    :erase => erased_from(self, song.tune.line)
-    :pin => song.tune.line
-  }
-}
-
 pub spec fn Stroke.sweeps(self, slot: Slot) -> Bool {
   (start, end) = (@from.tick / ticks_per_slot, @to.tick / ticks_per_slot)
   start <= slot <= end or end <= slot <= start
-}
-
-// If the first note that Pin meets is pinned it frees, and otherwise it pins. If it meets none, it
-// does nothing.
-spec fn Stroke.has_swept_pins(self, before: Song, after: Song) -> Bool {
-  notes = before.tune.notes
-  (after == before or any note in notes { @meets(note) }) and every note in notes {
-    if @meets(note) and every other in notes { not (@meets(other) and @is_sooner(other, note)) } {
-      after == before.with_pins(@first_slot(), @last_slot(), not note.is_pinned)
-    }
-  }
-}
-
-spec fn Stroke.meets(self, note: Note) -> Bool {
-  claim result == (note.start <= @last_slot() and @first_slot() < note.end())
-
-  prove @sweeps(max(note.start, @first_slot())) or note.start > @last_slot()
-
-  any slot in 0..slot_count { @sweeps(slot) and note.covers(slot) }
-}
-
-spec fn Stroke.is_sooner(self, note: Note, other: Note) -> Bool {
-  if @from.tick <= @to.tick { note.start < other.start } else { note.start > other.start }
 }

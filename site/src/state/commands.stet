@@ -1,8 +1,7 @@
 // The page's keyboard shortcuts.
 import widgets/shortcuts { Command, Listener }
-import ../rules/stroke { Tool }
 import ./notebook
-import ./pen
+import ./pen { Tool }
 import ./player
 import ./studio
 

@@ -2,7 +2,9 @@
 import ../rules/grip { Altitude, Grip }
 import ../rules/line { Slot, max_height }
 import ../rules/note { Note }
-import ../rules/stroke { Point, Stroke, Tick, Tool, ticks_per_slot }
+import ../rules/stroke { Point, Stroke, Tick, ticks_per_slot }
+import ../rules/tools/line_tool { LineTool }
+import ../rules/tools/pin { swept_pins }
 import ../rules/touch_up { TouchUp, touch_up }
 import ./notebook
 import ./player
@@ -17,7 +19,16 @@ fn Place.in_sky(self) -> Point {
   Point { tick: @tick, height: @altitude.clamp(0, max_height) }
 }
 
-type Work = drawing(Stroke) | holding(Grip)
+pub table Tool | label: Str {
+  draw         | "Draw"
+  bend         | "Bend"
+  pin          | "Pin"
+  erase        | "Erase"
+  note         | "Note"
+}
+
+type Purpose = redraw(LineTool) | pin
+type Work = drawing(Purpose, Stroke) | holding(Grip)
 
 pub var tool = Tool.draw
 var work: Work? = none
@@ -29,7 +40,7 @@ var holder = 0
 var chosen_start: Slot? = none
 
 pub live is_down = @work is not none
-pub live under_way = if @work is some(:drawing(it)) { some(it) } else { none }
+pub live under_way = if @work is some(:drawing(_, it)) { some(it) } else { none }
 live grip = if @work is some(:holding(it)) { some(it) } else { none }
 
 // The held note, on the row that it has reached, even if it can't be left there.
@@ -37,8 +48,11 @@ pub live held = @grip.map(it => Note { ..it.note, pitch: it.pitch(notebook.curre
 
 live moved = if @grip is some(it) { it.applied_to(notebook.current) } else { none }
 
-live outcome = if @under_way is some(it) {
-  it.applied_to(notebook.current)
+live outcome = if @work is some(:drawing(purpose, stroke)) {
+  match purpose {
+    :redraw(line_tool) => line_tool.applied(stroke, notebook.current)
+    :pin => some(swept_pins(stroke, notebook.current))
+  }
 } else {
   match @moved {
     some(:done(song)) => some(song)
@@ -55,9 +69,22 @@ pub live refused_note = if @is_blocked { @held } else { none }
 
 pub live chosen = @preview.tune.notes.first_where(note => note.start == @chosen_start)
 
+// The line that a stroke would leave, if its pins didn't rule that out.
+pub live refused_line = if @is_blocked and @work is some(:drawing(:redraw(line_tool), stroke)) {
+  some(notebook.current.around_pins(line_tool.line_for(stroke, notebook.current)))
+} else {
+  none
+}
+
+pub live working_slot: Int? = match @work {
+  some(:drawing(:redraw(line_tool), stroke)) => line_tool.working_slot(stroke)
+  some(:drawing(:pin, stroke)) => stroke.to.slot()
+  else => none
+}
+
 // The start and the pitch of the note at the pen's tip.
-pub live touched = if @under_way is some(it) {
-  @preview.tune.note_at(it.working_slot()).map(note => (note.start, note.pitch))
+pub live touched = if @working_slot is some(slot) {
+  @preview.tune.note_at(slot).map(note => (note.start, note.pitch))
 } else {
   none
 }
@@ -72,19 +99,23 @@ pub fn choose(next: Tool) {
 pub fn press(pointer: Int, at: Place) {
   if @is_down and pointer != @holder { return }
   @holder = pointer
-  if @tool.line_tool is some(line_tool) {
-    @work = :drawing(Stroke(line_tool, at.in_sky()))
-  } else {
-    found = notebook.current.tune.note_at(at.slot())
-    @chosen_start = found?.start
-    @work = found.map(note => Work.holding(Grip { note, from: at.altitude, to: at.altitude }))
-    sound_held()
+  match @tool {
+    :draw => @work = :drawing(:redraw(:draw), Stroke(at.in_sky()))
+    :bend => @work = :drawing(:redraw(:bend), Stroke(at.in_sky()))
+    :erase => @work = :drawing(:redraw(:erase), Stroke(at.in_sky()))
+    :pin => @work = :drawing(:pin, Stroke(at.in_sky()))
+    :note => {
+      found = notebook.current.tune.note_at(at.slot())
+      @chosen_start = found?.start
+      @work = found.map(note => Work.holding(Grip { note, from: at.altitude, to: at.altitude }))
+      sound_held()
+    }
   }
 }
 
 pub fn move(pointer: Int, to: Place) {
   if pointer != @holder { return }
-  if edit @work is some(:drawing(it)) { it.move_to(to.in_sky()) }
+  if edit @work is some(:drawing(_, it)) { it.move_to(to.in_sky()) }
   was = @held
   if edit @work is some(:holding(it)) { it.to = to.altitude }
   if @held != was { sound_held() }
@@ -96,11 +127,15 @@ fn sound_held() {
 
 pub fn lift(pointer: Int) {
   if pointer != @holder { return }
-  (drawn, next, touched_up) = (@under_way, @outcome, @moved)
+  (drawn, next, touched_up) = (@work, @outcome, @moved)
   @work = none
   if touched_up is some(it) { return studio.settle(it) }
-  stroke = drawn else return
-  if stroke.pulls_on_pin(notebook.current) { studio.refuse_bend() } else { studio.change(next) }
+  some(:drawing(purpose, stroke)) = drawn else return
+  if purpose is :redraw(line_tool) and line_tool.pulls_on_pin(stroke, notebook.current) {
+    return studio.refuse_bend()
+  }
+
+  studio.change(next)
 }
 
 // A move that's under way hasn't been set, so it's dropped first.

@@ -58,9 +58,7 @@ pub view Sky(song: Song) {
         from={stroke.first_slot()}
         to={stroke.last_slot() + 1}
       />
-      if pen.is_blocked {
-        <path class="flight blocked" d={Course(song.around_pins(stroke.line_for(song))).path()}/>
-      }
+      if pen.refused_line is some(line) { <path class="flight blocked" d={Course(line).path()}/> }
     } else if song.tune.notes.is_empty() {
       <Invitation/>
     }

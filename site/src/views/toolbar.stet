@@ -1,6 +1,5 @@
 import icons { Icon }
-import ../rules/stroke { Tool }
-import ../state/pen
+import ../state/pen { Tool }
 import ../state/player
 import ../state/notebook
 import ../state/studio

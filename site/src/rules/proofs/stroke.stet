@@ -1,4 +1,4 @@
-// The rule about rising, all the way from the pen to the notes.
+// Why a rising drag leaves a rising trail, whichever way it's drawn.
 part of stroke
 
 // The places that the pointer was seen at, from the press to the lift.
@@ -17,15 +17,15 @@ spec fn is_uphill(from: Point, to: Point, is_rightward: Bool) -> Bool {
 }
 
 // The calls that the page makes as a pointer is pressed and moved.
-pub fn dragged(tool: LineTool, drag: Drag) -> Stroke {
-  claim result.tool == tool and result.from == drag[0] and result.to == drag[drag.size - 1]
+pub fn dragged(drag: Drag) -> Stroke {
+  claim result.from == drag[0] and result.to == drag[drag.size - 1]
   claim every is_rightward: Bool {
     if climbs(drag, is_rightward) { has_climbed(result, is_rightward) }
   }
 
-  var stroke = Stroke(tool, drag[0])
+  var stroke = Stroke(drag[0])
   for i in 1..drag.size {
-    invariant stroke.tool == tool and stroke.from == drag[0] and stroke.to == drag[i - 1]
+    invariant stroke.from == drag[0] and stroke.to == drag[i - 1]
     invariant every is_rightward: Bool {
       if climbs(drag, is_rightward) { has_climbed(stroke, is_rightward) }
     }
@@ -40,35 +40,6 @@ pub fn dragged(tool: LineTool, drag: Drag) -> Stroke {
   }
 
   stroke
-}
-
-// If a drag rises, no note that begins along it is lower than an earlier one, unless a pin holds
-// the old line between them.
-pub proof fn rising_drag_never_falls(
-  before: Song,
-  drag: Drag,
-  after: Song,
-  earlier: Int,
-  later: Int,
-) {
-  require is_rising(drag) and drag[0].slot() != drag[drag.size - 1].slot()
-  require dragged(:draw, drag).applied_to(before) == after
-  require 0 <= earlier <= later < after.tune.notes.size
-  require every slot in after.tune.notes[earlier].start..=after.tune.notes[later].start {
-    dragged(:draw, drag).sweeps(slot) and not before.is_pinned_at(slot)
-  }
-
-  claim after.tune.notes[earlier].pitch <= after.tune.notes[later].pitch
-
-  stroke = dragged(:draw, drag)
-  (from, to) = (after.tune.notes[earlier].start, after.tune.notes[later].start)
-  prove after.tune.line[from] is not none and after.tune.line[to] is not none
-  prove every slot in from..=to { draws(stroke, before.tune.line, slot, after.tune.line[slot]) }
-  prove every slot in from..=to {
-    after.tune.line[slot] == stroke.trail[slot] and slot != stroke.to.slot()
-  }
-
-  rising_stretch_never_falls(after.tune, earlier, later)
 }
 
 // Whether the pen has set this slot's height, by coming down in it or passing its middle.

@@ -9,5 +9,5 @@ test "a bend fades out over three slots, and stops at the top of the sky" {
   (to, expected) =
     each((300, "500 520 560 630 700 700 700"), (900, "500 580 740 1000 1000 1000 1000"))
   places = [100, to].map(height => Point { tick: middle_tick(5), height })
-  expect first_heights(bent(dragged(:bend, places), before.tune)) == expected
+  expect first_heights(bent(dragged(places), before.tune)) == expected
 }

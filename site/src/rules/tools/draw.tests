@@ -5,7 +5,7 @@ import ../stroke { Point, middle_tick }
 // Draws through points that are given as a slot and a height.
 fn drawn(points: [(Slot, Height)], over: Line = empty_line) -> Line {
   places = points.map(((slot, height)) => Point { tick: middle_tick(slot), height })
-  var stroke = Stroke(:draw, places[0])
+  var stroke = Stroke(places[0])
   for place in places { stroke.move_to(place) }
   drawn_over(stroke, over)
 }

@@ -84,8 +84,8 @@ pub fn compose(limits: Limits, line: Line, style: Style, kept: [Note]) -> Tune? 
 }
 
 // Chooses the pitches of one bar's unpinned notes afresh, to join the notes around them.
-pub fn refit_bar(tune: Tune, style: Style, bar: Bar) -> Tune? {
-  claim result is some(after) and is_same_outside(bar, tune, after)
+pub fn refit_bar(tune: Tune, style: Style, bar: Bar) -> Tune {
+  claim is_same_outside(bar, tune, result)
 
   drafts = tune.notes.map(note => {
     span = Span { start: note.start, length: note.length }
@@ -95,7 +95,16 @@ pub fn refit_bar(tune: Tune, style: Style, bar: Bar) -> Tune? {
 
   // The pitches that it has now will always do.
   prove can_sing(drafts, tune.notes.map(note => note.pitch), tune.limits, tune.line)
-  fit(tune.limits, tune.line, style, drafts)
+  guaranteed(fit(tune.limits, tune.line, style, drafts))
+}
+
+// Takes the tune from a search that can't come back empty, as each caller has to prove.
+pub fn guaranteed(found: Tune?) -> Tune {
+  proved require found is not none
+  claim never panics
+  claim found == result
+
+  found else panic("it's proved to be there")
 }
 
 fn draft_rhythm(line: Line, style: Style, kept: [Note]) -> List<Draft> {

@@ -1,7 +1,7 @@
 // A tune with its style, and the ways to change one. A change returns none if the pinned notes
 // leave no way to keep the rules.
 import ./chord { Chord }
-import ./compose { compose, has_pins, is_same_outside, refit_bar }
+import ./compose { compose, guaranteed, has_pins, is_same_outside, refit_bar }
 import ./limits { Limits, Voice }
 import ./line { Bar, Line, slot_count }
 import ./note { Note }
@@ -82,33 +82,29 @@ fn is_same_around(note: Note, before: Line, after: Line) -> Bool {
   before[from..to] == after[from..to]
 }
 
-pub fn Song.with_style(self, style: Style) -> Song? {
-  claim result is not none
-  claim if result is some(after) { keeps_pins(self, after) }
-  claim if result is some(after) {
-    after.style == style and after.tune.limits == @tune.limits and after.tune.line == @tune.line
-  }
+// It's never refused, since the tune that's there now keeps the rules in any style.
+pub fn Song.with_style(self, style: Style) -> Song {
+  claim keeps_pins(self, result)
+  claim result.style == style and result.tune.limits == @tune.limits
+  claim result.tune.line == @tune.line
 
   if style == @style { return self }
-  Song { tune: try compose(@tune.limits, @tune.line, style, @pins()), style }
+  Song { tune: guaranteed(compose(@tune.limits, @tune.line, style, @pins())), style }
 }
 
 // A new chord on one hill may move that bar's unpinned notes up or down, and does nothing else.
-pub fn Song.with_chord(self, bar: Bar, chord: Chord) -> Song? {
-  claim result is not none
-  claim if result is some(after) { keeps_pins(self, after) }
-  claim if result is some(after) { is_same_outside(bar, @tune, after.tune) }
-  claim if result is some(after) {
-    after.style == Style { ..@style, chords: after.style.chords }
-      and every i, was in @style.chords {
-        after.style.chords[i] == if i == bar { chord } else { was }
-      }
+pub fn Song.with_chord(self, bar: Bar, chord: Chord) -> Song {
+  claim keeps_pins(self, result)
+  claim is_same_outside(bar, @tune, result.tune)
+  claim result.style == Style { ..@style, chords: result.style.chords }
+  claim every i, was in @style.chords {
+    result.style.chords[i] == if i == bar { chord } else { was }
   }
 
   var style = @style
   style.chords[bar] = chord
   if style == @style { return self }
-  Song { tune: try refit_bar(@tune, style, bar), style }
+  Song { tune: refit_bar(@tune, style, bar), style }
 }
 
 // In a new range, the line beneath each pin lies level on that pin's row. All the rest of it stays.
@@ -193,7 +189,8 @@ pub fn Song.varied(self) -> Song? {
   var style = @style
   for _ in 0..30 {
     style.variation = next_variation(style.variation)
-    if @with_style(style) is some(next) and next.tune != @tune { return next }
+    next = @with_style(style)
+    if next.tune != @tune { return next }
   }
 
   none

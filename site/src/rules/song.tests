@@ -25,14 +25,14 @@ expect names(scale()) == "C4 D4 E4 F4 G4 A4 B4 C5"
 
 test "with nothing pinned, any line can be sung" (drawn: Line, within: Limits, manner: Style) {
   set_time_limit(120s)
-  expect song_of(drawn, within: within).with_style(manner)?.tune.line == drawn
+  expect song_of(drawn, within: within).with_style(manner).tune.line == drawn
 }
 
 test "pins never stand in the way of a new style" (drawn: Line, pinned: [Slot; 6], manner: Style) {
   set_time_limit(120s)
   var song = song_of(drawn, within: octave)
   for slot in pinned { song = song.with_pins(slot, slot, true) }
-  expect song.with_style(manner)?.pins() == song.pins()
+  expect song.with_style(manner).pins() == song.pins()
 }
 
 test "a line that can't join two pins is refused" {
@@ -132,7 +132,7 @@ test "a new chord changes only the unpinned pitches of its bar, however the tune
   before = before.redrawn(drawn) else panic("refused with nothing pinned")
   for slot in pinned { before = before.with_pins(slot, slot, true) }
 
-  after = before.with_chord(hill, harmony) else panic("refused")
+  after = before.with_chord(hill, harmony)
   expect after.tune.line == drawn and after.style.chords[hill] == harmony
   expect after.tune.notes.map(it => (it.start, it.length))
     == before.tune.notes.map(it => (it.start, it.length))

@@ -119,7 +119,7 @@ test "a bar's strong beats move to its new chord, though the notes around it can
     before = song_of(random_flight(u64(flight)))
     for hill in 0..8 {
       if before.style.chords[hill] == harmony { continue }
-      after = before.with_chord(hill, harmony) else panic("refused")
+      after = before.with_chord(hill, harmony)
       strong = after.tune.notes.filter(it => it.start == 8 * hill or it.start == 8 * hill + 4)
       strong_notes += strong.size
       in_chord += strong.count(it => triad(harmony).has(midi_number(it.pitch) % 12))

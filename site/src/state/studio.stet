@@ -1,9 +1,8 @@
 // The changes that someone can ask for. One that the rules refuse is explained instead.
 import widgets/toasts
-import ../rules/arrangement { Playback }
 import ../rules/bar_copy
 import ../rules/chord { Chord }
-import ../rules/flights { opening_song, random_flight }
+import ../rules/flights { random_flight }
 import ../rules/limits { Leap, Limits }
 import ../rules/line { Bar, empty_line, slot_count }
 import ../rules/pitch { pitch_name }
@@ -50,7 +49,7 @@ fn explain(reason: Refusal, leap: Leap) -> Text {
 
 pub fn clear() { change(notebook.current.redrawn(empty_line)) }
 
-pub fn unpin_all() { change(notebook.current.with_pins(0, slot_count - 1, false)) }
+pub fn unpin_all() { notebook.set_song(notebook.current.with_pins(0, slot_count - 1, false)) }
 
 pub fn surprise() {
   change(notebook.current.redrawn(random_flight(u64(Random.below(1_000_000)))))
@@ -59,14 +58,14 @@ pub fn surprise() {
 fn restyle(adjust: fn(edit Style)) {
   var next = copy notebook.current.style
   adjust(edit next)
-  change(notebook.current.with_style(next))
+  notebook.set_song(notebook.current.with_style(next))
 }
 
 pub fn set_landscape(landscape: Landscape) {
   restyle(it => it = Style { ..it, landscape, chords: landscape.chords })
 }
 
-pub fn set_chord(bar: Bar, chord: Chord) { change(notebook.current.with_chord(bar, chord)) }
+pub fn set_chord(bar: Bar, chord: Chord) { notebook.set_song(notebook.current.with_chord(bar, chord)) }
 pub fn set_pace(pace: Pace) { restyle(it => it.pace = pace) }
 
 // On a phone the copy may be out of sight, so the page says what it did.

@@ -3,25 +3,23 @@ import ./compose { compose, has_pins }
 import ./limits { Limits }
 import ./line { Bar, Line, bar_count, slot_count, slots_per_bar }
 import ./note { Note }
-import ./song { Song }
+import ./song { Outcome, Song }
 import ./spread { confined, only_puts_back, spreads_from }
 import ./style { Style }
 import ./tune { Tune, fills_line, fits_line, keeps_rules }
 
 part proofs/bar_copy
 
-pub type Outcome = copied(Song) | pin_in_the_way | cannot_join
-
 pub fn copy_bar(song: Song, from: Bar, to: Bar) -> Outcome {
   require from != to
 
   // It gives an exact copy, and is refused only if no tune at all could have one.
-  claim if result is :copied(after) { has_copy(song, from, to, after.tune) }
+  claim if result is :done(after) { has_copy(song, from, to, after.tune) }
   claim every tune: Tune {
-    if has_copy(song, from, to, tune) { result is :copied(_) }
+    if has_copy(song, from, to, tune) { result is :done(_) }
   }
 
-  claim if result is :copied(after) {
+  claim if result is :done(after) {
     after.style == Style { ..song.style, chords: after.style.chords }
       and every bar in 0..bar_count {
         after.style.chords[bar] == song.style.chords[if bar == to { from } else { bar }]
@@ -31,22 +29,26 @@ pub fn copy_bar(song: Song, from: Bar, to: Bar) -> Outcome {
   // The other bars change only if they have to, and gain no pins.
   claim every tune: Tune {
     if has_copy(song, from, to, tune) and keeps_others(song.tune, to, tune) {
-      result is :copied(after) and keeps_others(song.tune, to, after.tune)
+      result is :done(after) and keeps_others(song.tune, to, after.tune)
     }
   }
 
-  claim if result is :copied(after) {
+  claim if result is :done(after) {
     every note in after.pins() {
       note.start / slots_per_bar == to or song.tune.notes.has(note)
     }
   }
 
-  claim if result is :copied(after) {
+  claim if result is :done(after) {
     spreads_from(to * slots_per_bar, (to + 1) * slots_per_bar, song.tune, after.tune)
   }
 
+  claim if result is :refused(reason) {
+    reason == :pin_in_the_way(to) or reason == :cannot_join(from, to)
+  }
+
   // Nobody is told to unpin a note in a bar that has no pin.
-  claim if result is :pin_in_the_way {
+  claim if result is :refused(:pin_in_the_way(_)) {
     any pin in song.pins() { pin.start / slots_per_bar == to }
   }
 
@@ -66,17 +68,18 @@ pub fn copy_bar(song: Song, from: Bar, to: Bar) -> Outcome {
 
   // A copy redraws its bar, so it may change neither a pin nor the line beneath one.
   if song.around_pins(line) != line or not song.pins().all(pin => notes.has(pin)) {
-    return :pin_in_the_way
+    return :refused(:pin_in_the_way(to))
   }
 
   var style = song.style
   style.chords[to] = style.chords[from]
   limits = song.tune.limits
-  if Tune.checked(limits, line, notes) is some(tune) { return :copied(Song { tune, style }) }
-  fitted = refitted_around(from, to, limits, line, style, notes) else return :cannot_join
+  if Tune.checked(limits, line, notes) is some(tune) { return :done(Song { tune, style }) }
+  fitted = refitted_around(from, to, limits, line, style, notes)
+    else return :refused(:cannot_join(from, to))
   tune = confined(to * slots_per_bar, (to + 1) * slots_per_bar, song.tune, fitted)
   proof copy_is_still_there(song, from, to, fitted, tune)
-  :copied(Song { tune, style })
+  :done(Song { tune, style })
 }
 
 // The tune has the song's original, its copy and all of its pins.

@@ -25,7 +25,7 @@ fn checked_copy(before: Song, from: Bar, to: Bar) -> Song {
     if twin is some(i) and drawn[start..end] == before.tune.line[start..end] {
       wanted[i] = pin
     } else {
-      expect outcome == :pin_in_the_way
+      expect outcome == :refused(:pin_in_the_way(to))
       return before
     }
   }
@@ -38,17 +38,17 @@ fn checked_copy(before: Song, from: Bar, to: Bar) -> Song {
 
   fixed = whole.filter(it => it.is_pinned or it.start / 8 == from or it.start / 8 == to)
   if not can_be_sung(before.tune.limits, drawn, fixed) {
-    expect outcome == :cannot_join
+    expect outcome == :refused(:cannot_join(from, to))
     return before
   }
 
-  :copied(after) = outcome else panic("refused for no reason")
+  :done(after) = outcome else panic("refused for no reason")
   expect notes_in(after, to) == wanted and notes_in(after, from) == notes_in(before, from)
   expect after.pins() == whole.filter(it => it.is_pinned)
   expect after.tune.line == drawn and after.tune.limits == before.tune.limits
   expect after.style == Style { ..before.style, chords }
   if Tune.checked(before.tune.limits, drawn, whole) is some(tune) { expect after.tune == tune }
-  expect copy_bar(after, from, to) == :copied(after)
+  expect copy_bar(after, from, to) == :done(after)
   after
 }
 
@@ -91,21 +91,22 @@ test "the notes beside a copy give way, unless they're pinned, and the rest stay
   after = checked_copy(song, 7, 3)
   expect names(song, 2) == "E4 G4 A4 B4 C5 B4" and names(after, 2) == "E4 G4 A4 B4 C5 G4"
   for number in [0, 1, 4, 5, 6, 7] { expect notes_in(after, number) == notes_in(song, number) }
-  expect copy_bar(song.with_pins(22, 22, true), 7, 3) == :cannot_join
+  expect copy_bar(song.with_pins(22, 22, true), 7, 3) == :refused(:cannot_join(7, 3))
 }
 
 test "a pin outlasts a copy of the same note, and stops any other" {
   repeated = checked_copy(opening_song(), 0, 2).with_pins(16, 16, true)
-  expect copy_bar(repeated, 0, 2) == :copied(repeated)
+  expect copy_bar(repeated, 0, 2) == :done(repeated)
 
   // Bar 8 also begins on C4, but holds it for longer.
-  expect copy_bar(repeated, 7, 2) == :pin_in_the_way
+  expect copy_bar(repeated, 7, 2) == :refused(:pin_in_the_way(2))
 
   // The note is the same, but the line beneath it isn't.
   var drawn = copy repeated.tune.line
   drawn[1] = 270
-  bent = repeated.redrawn(drawn) else panic("refused")
-  expect names(bent, 0) == names(repeated, 0) and copy_bar(bent, 0, 2) == :pin_in_the_way
+  bent = repeated.redrawn(drawn).song() else panic("refused")
+  expect names(bent, 0) == names(repeated, 0)
+    and copy_bar(bent, 0, 2) == :refused(:pin_in_the_way(2))
 }
 
 test "a bar isn't copied beside itself if the step back to its start goes against the line" {
@@ -113,15 +114,17 @@ test "a bar isn't copied beside itself if the step back to its start goes agains
   for slot, height in [500, 500, 500, 500, 640, 560, 480, 400] { drawn[slot] = height }
   notes = [Note { start: 0, length: :half, pitch: 18 }, Note { start: 4, length: :half, pitch: 19 }]
   song = song_with(drawn, notes)
-  expect copy_bar(song, 0, 1) == :cannot_join and names(checked_copy(song, 0, 2), 2) == "G4 A4"
+  expect copy_bar(song, 0, 1) == :refused(:cannot_join(0, 1))
+    and names(checked_copy(song, 0, 2), 2) == "G4 A4"
 }
 
 test "an empty copy is refused if it would leave two pins too far apart" {
   var drawn = opening_song().tune.line
   drawn[48..56].fill(none)
-  song = opening_song().redrawn(drawn) else panic("refused")
+  song = opening_song().redrawn(drawn).song() else panic("refused")
   expect names(checked_copy(song, 6, 5), 5) == ""
-  expect copy_bar(song.with_pins(36, 36, true).with_pins(56, 56, true), 6, 5) == :cannot_join
+  expect copy_bar(song.with_pins(36, 36, true).with_pins(56, 56, true), 6, 5)
+    == :refused(:cannot_join(6, 5))
 }
 
 test "copies agree with the model in the busiest tune, over the widest range" {

@@ -15,7 +15,8 @@ const opening_phrases: List<Waypoints> = [
 
 // What a first visit shows.
 pub fn opening_song() -> Song {
-  Song.blank().redrawn(line_through(opening_phrases)) else panic("only a pin can refuse a line")
+  Song.blank().redrawn(line_through(opening_phrases)).song()
+    else panic("only a pin can refuse a line")
 }
 
 fn line_through(phrases: [Waypoints]) -> Line {

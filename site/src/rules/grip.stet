@@ -3,8 +3,8 @@ import ./limits { Limits }
 import ./line { max_height }
 import ./note { Note }
 import ./pitch { Pitch }
-import ./song { Song }
-import ./touch_up { Outcome, touch_up }
+import ./song { Outcome, Song }
+import ./touch_up { touch_up }
 
 // A height that may be outside the sky, since a note can be pulled down from a press on the lowest
 // row. At either end of this, any note has long since stopped.

@@ -14,7 +14,7 @@ pub fn song_of(
   within: Limits = blank.tune.limits,
   manner: Style = blank.style,
 ) -> Song {
-  blank.with_limits(within)?.with_style(manner).redrawn(drawn)
+  blank.with_limits(within).song()?.with_style(manner).redrawn(drawn).song()
     else panic("refused with nothing pinned")
 }
 

@@ -1,17 +1,24 @@
-// A tune with its style, and the ways to change one. A change returns none if the pinned notes
-// leave no way to keep the rules.
+// A tune with its style, and the ways to change one. A change that can be refused returns an
+// Outcome, and the others return a Song.
 import ./chord { Chord }
 import ./compose { compose, guaranteed, has_pins, is_same_outside, refit_bar }
 import ./limits { Limits, Voice }
 import ./line { Bar, Line, slot_count }
 import ./note { Note }
+import ./refusal { Refusal }
 import ./row { Row, is_on_row }
 import ./spread { confined, spreads_from_line }
 import ./style { Landscape, Style }
-import ./tune { Tune }
+import ./tune { Tune, stays_in_range }
 import ./variation { next_variation }
 
 pub data Song { tune: Tune, style: Style }
+
+pub type Outcome = done(Song) | refused(Refusal)
+
+pub fn Outcome.song(self) -> Song? {
+  if self is :done(song) { song } else { none }
+}
 
 pub fn Song.blank() -> Song {
   Song {
@@ -43,24 +50,26 @@ pub spec fn Song.has_tune_for(self, limits: Limits, line: Line) -> Bool {
   }
 }
 
-pub fn Song.redrawn(self, drawn: Line) -> Song? {
-  claim (result is not none) == @has_tune_for(@tune.limits, @around_pins(drawn))
-  claim if @pins().is_empty() { result is not none }
-  claim if result is some(after) { keeps_pins(self, after) }
-  claim if result is some(after) { after.tune.limits == @tune.limits and after.style == @style }
-  claim if result is some(after) { spreads_from_line(@tune, after.tune) }
+pub fn Song.redrawn(self, drawn: Line) -> Outcome {
+  claim (result is :done(_)) == @has_tune_for(@tune.limits, @around_pins(drawn))
+  claim if result is :refused(reason) { reason == :pins_too_far_apart(@tune.limits.leap) }
+  claim if @pins().is_empty() { result is :done(_) }
+  claim if result is :done(after) { keeps_pins(self, after) }
+  claim if result is :done(after) { after.tune.limits == @tune.limits and after.style == @style }
+  claim if result is :done(after) { spreads_from_line(@tune, after.tune) }
 
-  claim if result is some(after) {
+  claim if result is :done(after) {
     every slot in 0..slot_count { @is_pinned_at(slot) or after.tune.line[slot] == drawn[slot] }
   }
 
   line = @around_pins(drawn)
   changed = List.filled_by(slot_count, slot => line[slot] != @tune.line[slot])
   (some(first), some(last)) =
-    (changed.find(true), changed.find_last_where(it => it)) else return self
+    (changed.find(true), changed.find_last_where(it => it)) else return :done(self)
   kept = @tune.notes.filter(note => note.is_pinned or is_same_around(note, @tune.line, line))
-  fitted = try compose(@tune.limits, line, @style, kept)
-  Song { tune: confined(first, last + 1, @tune, fitted), style: @style }
+  fitted = compose(@tune.limits, line, @style, kept)
+    else return :refused(:pins_too_far_apart(@tune.limits.leap))
+  :done(Song { tune: confined(first, last + 1, @tune, fitted), style: @style })
 }
 
 // A pin holds the line beneath it too. Otherwise a new line could rise where two pins fall.
@@ -122,28 +131,33 @@ spec fn Song.is_line_for(self, limits: Limits, line: Line) -> Bool {
   }
 }
 
-pub fn Song.with_limits(self, limits: Limits) -> Song? {
-  claim if result is some(after) { @is_line_for(limits, after.tune.line) }
+pub fn Song.with_limits(self, limits: Limits) -> Outcome {
+  claim if result is :done(after) { @is_line_for(limits, after.tune.line) }
   claim every line: Line {
-    if @is_line_for(limits, line) and @has_tune_for(limits, line) { result is not none }
+    if @is_line_for(limits, line) and @has_tune_for(limits, line) { result is :done(_) }
   }
 
-  claim if @pins().is_empty() { result is not none }
-  claim if result is some(after) { keeps_pins(self, after) }
-  claim if result is some(after) { after.style == @style and after.tune.limits == limits }
+  claim if @pins().is_empty() { result is :done(_) }
+  claim if result is :done(after) { keeps_pins(self, after) }
+  claim if result is :done(after) { after.style == @style and after.tune.limits == limits }
+  claim (result is :refused(:pin_out_of_range(_))) == not stays_in_range(@pins(), limits)
 
-  if limits == @tune.limits { return self }
-  Song { tune: try compose(limits, try @line_within(limits), @style, @pins()), style: @style }
+  if limits == @tune.limits { return :done(self) }
+  if @pins().first_where(pin => not (limits.low <= pin.pitch <= limits.high)) is some(pin) {
+    return :refused(:pin_out_of_range(pin.pitch))
+  }
+
+  tune = compose(limits, @line_within(limits), @style, @pins())
+    else return :refused(:pins_too_far_apart(limits.leap))
+  :done(Song { tune, style: @style })
 }
 
 // A height is a share of the range, so a new range moves a pin's row, and its line has to go too.
-// Returns none if a pin has no row there.
-fn Song.line_within(self, limits: Limits) -> Line? {
-  claim if result is some(line) { @is_line_for(limits, line) }
-  claim (result is none) == any pin in @pins() { not (limits.low <= pin.pitch <= limits.high) }
+fn Song.line_within(self, limits: Limits) -> Line {
+  proved require stays_in_range(@pins(), limits)
+  claim @is_line_for(limits, result)
 
   if limits.low == @tune.limits.low and limits.high == @tune.limits.high { return @tune.line }
-  if @pins().any(pin => not (limits.low <= pin.pitch <= limits.high)) { return none }
   var line = @tune.line
   for slot in 0..slot_count {
     if @tune.note_at(slot) is some(note) and note.is_pinned {
@@ -176,22 +190,23 @@ pub fn Song.with_pins(self, first: Int, last: Int, is_pinned: Bool) -> Song {
   Song { tune, style: @style }
 }
 
-// The next variation that sounds different, or none if a few tries don't find one.
-pub fn Song.varied(self) -> Song? {
-  claim if result is some(after) { keeps_pins(self, after) }
-  claim if result is some(after) {
+// The next variation that sounds different, if a few tries find one.
+pub fn Song.varied(self) -> Outcome {
+  claim if result is :done(after) { keeps_pins(self, after) }
+  claim if result is :done(after) {
     after.tune.notes != @tune.notes
       and after.tune.limits == @tune.limits
       and after.tune.line == @tune.line
       and after.style == Style { ..@style, variation: after.style.variation }
   }
 
+  if @tune.notes.all(note => note.is_pinned) { return :refused(:all_pinned) }
   var style = @style
   for _ in 0..30 {
     style.variation = next_variation(style.variation)
     next = @with_style(style)
-    if next.tune != @tune { return next }
+    if next.tune != @tune { return :done(next) }
   }
 
-  none
+  :refused(:no_new_take)
 }

@@ -36,13 +36,14 @@ test "pins never stand in the way of a new style" (drawn: Line, pinned: [Slot; 6
 }
 
 test "a line that can't join two pins is refused" {
-  expect scale_with_pinned_ends().redrawn(empty_line) is none
-  expect scale_with_pinned_ends().redrawn(line_of([1000, 857, 714, 571, 429, 286, 143, 0])) is none
+  drawn = each(empty_line, line_of([1000, 857, 714, 571, 429, 286, 143, 0]))
+  expect scale_with_pinned_ends().redrawn(drawn) == :refused(:pins_too_far_apart(:step))
 }
 
 test "a range that leaves out a pin is refused" {
-  expect scale().with_pins(7, 7, true).with_limits(Limits { ..octave, high: 20 }) is none
-  expect scale().with_pins(6, 6, true).with_limits(Limits { ..octave, high: 20 }) is not none
+  lower = Limits { ..octave, high: 20 }
+  expect scale().with_pins(7, 7, true).with_limits(lower) == :refused(:pin_out_of_range(21))
+  expect scale().with_pins(6, 6, true).with_limits(lower) is :done(_)
 }
 
 type Margin = Int where 0 <= it <= 4
@@ -69,14 +70,14 @@ test "in any new range each pin's line is on its row, and it's refused just if t
   }
 
   match song.with_limits(within) {
-    some(after) => expect after.tune.line == wanted and after.pins() == song.pins()
-    none => expect not can_be_sung(within, wanted, song.pins())
+    :done(after) => expect after.tune.line == wanted and after.pins() == song.pins()
+    :refused(_) => expect not can_be_sung(within, wanted, song.pins())
   }
 }
 
 test "a bar takes extra notes if that's the only way to reach a pin" {
   gentle = line_of([0, 501, 502, 503, 504, 505, 506, 0, none, none, none, none, 990, 990, 990, 990])
-  after = scale_with_pinned_ends().redrawn(gentle) else panic("refused")
+  after = scale_with_pinned_ends().redrawn(gentle).song() else panic("refused")
   expect names(after) == "C4 D4 E4 F4 G4 A4 B4 C5 B4"
   expect after.tune.notes.last()?.length == :half
 }
@@ -86,7 +87,7 @@ test "redrawing a stretch leaves the rest of the tune alone" {
   for slot in 0..slot_count { drawn[slot] = 200 + 70 * (slot % 16 - 8).abs() }
   before = song_of(drawn, within: Limits { ..octave, leap: :octave })
   drawn[26..38].fill(900)
-  after = before.redrawn(drawn) else panic("refused")
+  after = before.redrawn(drawn).song() else panic("refused")
   expect after.tune.notes != before.tune.notes
   for kept in before.tune.notes.filter(it => it.end() <= 24 or it.start >= 40) {
     expect after.tune.notes.has(kept)
@@ -129,7 +130,7 @@ test "a new chord changes only the unpinned pitches of its bar, however the tune
   var drawn = random_flight(seeds[0])
   var before = song_of(drawn, within: within)
   for slot in patched..min(patched + 6, slot_count) { drawn[slot] = random_flight(seeds[1])[slot] }
-  before = before.redrawn(drawn) else panic("refused with nothing pinned")
+  before = before.redrawn(drawn).song() else panic("refused with nothing pinned")
   for slot in pinned { before = before.with_pins(slot, slot, true) }
 
   after = before.with_chord(hill, harmony)

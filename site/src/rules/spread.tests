@@ -53,7 +53,7 @@ fn straight(start: Slot, reach: Reach, from: Height, to: Height) -> Stroke {
 fn checked_step(before: Song, step: Step) -> Song {
   match step {
     :stroke(tool, start, reach, from, to) => {
-      after = tool.applied(straight(start, reach, from, to), before) else return before
+      :done(after) = tool.applied(straight(start, reach, from, to), before) else return before
       moved = List.filled_by(64, i => i).filter(i => after.tune.line[i] != before.tune.line[i])
       expect_no_jump(moved.first() else 0, moved.last() else -1, before.tune, after.tune)
       after
@@ -65,7 +65,7 @@ fn checked_step(before: Song, step: Step) -> Song {
     }
     :repeat(from, distance) => {
       to = (from + distance) % 8
-      :copied(after) = copy_bar(before, from, to) else return before
+      :done(after) = copy_bar(before, from, to) else return before
       expect_no_jump(8 * to, 8 * to + 7, before.tune, after.tune)
       after
     }

@@ -5,23 +5,12 @@ import ./line { Height, Line, max_height, slot_count, slots_per_bar }
 import ./note { Length, Note }
 import ./pitch { Pitch }
 import ./row { Row, is_on_row }
-import ./song { Song }
+import ./song { Outcome, Song }
 import ./tune { Tune, fits_line, fills_line, follows_line, limits_leaps, stays_in_range }
 
 part proofs/touch_up
 
 pub type TouchUp = move(to: Pitch) | split | join
-
-pub type Refusal =
-  | too_short
-  | last_note
-  | breath
-  | bar_line
-  | odd_length(eighths: Int)
-  | leap
-  | leap_back
-
-pub type Outcome = done(Song) | refused(Refusal)
 
 pub fn touch_up(song: Song, index: Int, touch: TouchUp) -> Outcome {
   require 0 <= index < song.tune.notes.size
@@ -40,6 +29,10 @@ pub fn touch_up(song: Song, index: Int, touch: TouchUp) -> Outcome {
         and limits_leaps(notes, song.tune.limits) {
       result is :done(_)
     }
+  }
+
+  claim if result is :refused(reason) {
+    reason is :too_short | :last_note | :breath | :bar_line | :odd_length(_) | :leap | :leap_back
   }
 
   // Whatever is asked, nothing is lost but the chosen note, and the one that it's joined to.
@@ -146,6 +139,7 @@ table parts_of(length: Length) -> (Length, Length)? {
 fn replace_notes(song: Song, index: Int, count: Int, made: [Note]) -> Outcome {
   proved require can_replace(song.tune, index, count, made)
   claim never panics
+  claim if result is :refused(reason) { reason is :leap | :leap_back }
   claim if result is :done(after) {
     is_replaced(song.tune.notes, index, count, made, after.tune.notes)
       and has_followed(song.tune.line, after.tune, index, index + made.size - 1)

@@ -1,6 +1,7 @@
 import ./flights { opening_song, random_flight }
 import ./line { Line, Slot, empty_line, slot_count }
 import ./pitch { midi_number }
+import ./refusal { Refusal }
 import ./samples { song_of, song_with }
 
 // A plain model, which is written from README.md. A note is its start, its eighths, its pitch and

@@ -2,6 +2,7 @@
 import ../rules/grip { Altitude, Grip }
 import ../rules/line { Slot, max_height }
 import ../rules/note { Note }
+import ../rules/song { Outcome }
 import ../rules/stroke { Point, Stroke, Tick, ticks_per_slot }
 import ../rules/tools/line_tool { LineTool }
 import ../rules/tools/pin { swept_pins }
@@ -46,25 +47,18 @@ live grip = if @work is some(:holding(it)) { some(it) } else { none }
 // The held note, on the row that it has reached, even if it can't be left there.
 pub live held = @grip.map(it => Note { ..it.note, pitch: it.pitch(notebook.current.tune.limits) })
 
-live moved = if @grip is some(it) { it.applied_to(notebook.current) } else { none }
-
-live outcome = if @work is some(:drawing(purpose, stroke)) {
-  match purpose {
-    :redraw(line_tool) => line_tool.applied(stroke, notebook.current)
-    :pin => some(swept_pins(stroke, notebook.current))
-  }
-} else {
-  match @moved {
-    some(:done(song)) => some(song)
-    some(:refused(_)) => none
-    none => some(notebook.current)
-  }
+// What lifting the pen now would do.
+live outcome: Outcome? = match @work {
+  some(:drawing(:redraw(line_tool), stroke)) => line_tool.applied(stroke, notebook.current)
+  some(:drawing(:pin, stroke)) => Outcome.done(swept_pins(stroke, notebook.current))
+  some(:holding(it)) => it.applied_to(notebook.current)
+  none => none
 }
 
 // The song with the stroke or the move so far, which is what's shown and played.
-pub live preview = @outcome else notebook.current
+pub live preview = @outcome?.song() else notebook.current
 
-pub live is_blocked = @outcome is none
+pub live is_blocked = @outcome is some(:refused(_))
 pub live refused_note = if @is_blocked { @held } else { none }
 
 pub live chosen = @preview.tune.notes.first_where(note => note.start == @chosen_start)
@@ -127,22 +121,21 @@ fn sound_held() {
 
 pub fn lift(pointer: Int) {
   if pointer != @holder { return }
-  (drawn, next, touched_up) = (@work, @outcome, @moved)
+  (finished, answer) = (@work, @outcome)
   @work = none
-  if touched_up is some(it) { return studio.settle(it) }
-  some(:drawing(purpose, stroke)) = drawn else return
-  if purpose is :redraw(line_tool) and line_tool.pulls_on_pin(stroke, notebook.current) {
-    return studio.refuse_bend()
+  if finished is some(:drawing(:redraw(line_tool), stroke))
+      and line_tool.pulls_on_pin(stroke, notebook.current) {
+    return studio.refuse(:bend_on_pin)
   }
 
-  studio.change(next)
+  if answer is some(it) { studio.settle(it) }
 }
 
 // A move that's under way hasn't been set, so it's dropped first.
 pub fn touch_up_chosen(touch: TouchUp) {
   let_go()
   index = notebook.current.tune.notes.find_where(note => note.start == @chosen_start)
-    else return studio.refuse_unchosen()
+    else return studio.refuse(:nothing_chosen)
   answer = touch_up(notebook.current, index, touch)
   studio.settle(answer)
 

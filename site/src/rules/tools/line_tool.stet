@@ -1,6 +1,6 @@
 // The tools that change the line. Each proposes a new one, and the notes are then refitted to it.
 import ../line { Line, slot_count }
-import ../song { Song, keeps_pins }
+import ../song { Outcome, Song, keeps_pins }
 import ../spread { spreads_from_line }
 import ../stroke { Drag, Stroke, dragged, is_rising }
 import ../tune { rising_stretch_never_falls }
@@ -10,18 +10,18 @@ import ./erase { erased_from, erases }
 
 pub type LineTool = draw | bend | erase
 
-// The song as it would be if the pen were lifted now, or none if its pins don't allow that.
-pub fn LineTool.applied(self, stroke: Stroke, song: Song) -> Song? {
+// What lifting the pen now would do.
+pub fn LineTool.applied(self, stroke: Stroke, song: Song) -> Outcome {
   spec proposed = @line_for(stroke, song)
-  claim (result is not none) == song.has_tune_for(song.tune.limits, song.around_pins(proposed))
-  claim if result is some(after) { keeps_pins(song, after) }
-  claim if result is some(after) { spreads_from_line(song.tune, after.tune) }
-  claim if result is some(after) {
+  claim (result is :done(_)) == song.has_tune_for(song.tune.limits, song.around_pins(proposed))
+  claim if result is :done(after) { keeps_pins(song, after) }
+  claim if result is :done(after) { spreads_from_line(song.tune, after.tune) }
+  claim if result is :done(after) {
     after.style == song.style and after.tune.limits == song.tune.limits
   }
 
   // The new line is the tool's, except beneath a pin.
-  claim if result is some(after) {
+  claim if result is :done(after) {
     every slot in 0..slot_count {
       after.tune.line[slot]
         == if song.is_pinned_at(slot) { song.tune.line[slot] } else { proposed[slot] }
@@ -29,7 +29,7 @@ pub fn LineTool.applied(self, stroke: Stroke, song: Song) -> Song? {
   }
 
   // A bend that begins on any part of a pinned note changes nothing at all.
-  claim if self == :bend and song.is_pinned_at(stroke.from.slot()) { result == song }
+  claim if self == :bend and song.is_pinned_at(stroke.from.slot()) { result == :done(song) }
 
   song.redrawn(@line_for(stroke, song))
 }
@@ -73,7 +73,7 @@ pub proof fn rising_drag_never_falls(
   later: Int,
 ) {
   require is_rising(drag) and drag[0].slot() != drag[drag.size - 1].slot()
-  require LineTool.draw.applied(dragged(drag), before) == after
+  require LineTool.draw.applied(dragged(drag), before) == :done(after)
   require 0 <= earlier <= later < after.tune.notes.size
   require every slot in after.tune.notes[earlier].start..=after.tune.notes[later].start {
     dragged(drag).sweeps(slot) and not before.is_pinned_at(slot)

@@ -25,7 +25,7 @@ test "whatever is done, only the Pin tool changes a pin, and a refused stroke ha
       continue
     }
 
-    after = tool.applied(stroke, before) else {
+    :done(after) = tool.applied(stroke, before) else {
       expect before.pins().any(it => it.pitch != before.pins()[0].pitch)
       wanted = before.around_pins(tool.line_for(stroke, before))
       expect not can_be_sung(before.tune.limits, wanted, before.pins())
@@ -47,7 +47,7 @@ test "a rising drag never falls, whichever way it's drawn" (
     List.filled_by(6, i => Point { tick: ticks.sorted()[i], height: heights.sorted()[i] })
   (left, right) = (places[0].slot(), places[5].slot())
   if is_leftward { places.reverse() }
-  after = LineTool.draw.applied(dragged(places), opening_song()) else panic("refused")
+  :done(after) = LineTool.draw.applied(dragged(places), opening_song()) else panic("refused")
   along = after.tune.notes.filter(it => left <= it.start <= right).map(it => it.pitch)
   expect left == right or along == along.sorted()
 }
@@ -57,7 +57,7 @@ test "a note from before a rising drag isn't held into it, to step down there" {
     Point { tick: middle_tick(11), height: 363 },
     Point { tick: middle_tick(21), height: 454 },
   ]
-  after = LineTool.draw.applied(dragged(places), opening_song()) else panic("refused")
+  :done(after) = LineTool.draw.applied(dragged(places), opening_song()) else panic("refused")
   heard = List.filled_by(10, i => after.tune.note_at(11 + i)?.pitch else panic("silent"))
   expect heard == heard.sorted()
 }

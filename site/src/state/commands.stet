@@ -1,5 +1,6 @@
 // The page's keyboard shortcuts.
 import widgets/shortcuts { Command, Listener }
+import ./chosen_note
 import ./notebook
 import ./pen { Tool }
 import ./player
@@ -33,9 +34,9 @@ pub fn hear(event: KeyEvent) {
   if event.repeat and order is not :undo | :redo { return }
   match order {
     :play => player.toggle()
-    :pick_up(tool) => pen.choose(tool)
-    :split => pen.touch_up_chosen(:split)
-    :join => pen.touch_up_chosen(:join)
+    :pick_up(tool) => pen.pick_up(tool)
+    :split => chosen_note.apply(:split)
+    :join => chosen_note.apply(:join)
     :vary => studio.vary()
     :surprise => studio.surprise()
     :undo => if pen.is_down { pen.cancel() } else { notebook.step_back() }

@@ -4,8 +4,9 @@ import ../audio/speaker { Speaker, now }
 import ../rules/arrangement { Tone, pulses_per_slot, tones_at }
 import ../rules/line { Slot, slot_count }
 import ../rules/pitch { Pitch }
-import ./pen
 import ./notebook
+import ./open_stroke
+import ./pen
 
 const lookahead_seconds = 0.2
 
@@ -89,11 +90,18 @@ task fly {
   }
 }
 
+// The start and the pitch of the note that a stroke is working on.
+live note_at_pen = if open_stroke.working_slot is some(slot) {
+  pen.preview.tune.note_at(slot).map(note => (note.start, note.pitch))
+} else {
+  none
+}
+
 // While the loop is stopped, each note is sounded as the pen reaches it.
 task audition {
-  restart on pen.touched
+  restart on @note_at_pen
 
-  (_, pitch) = pen.touched else return
+  (_, pitch) = @note_at_pen else return
   await sound_briefly(pitch)
 }
 

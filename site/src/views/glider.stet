@@ -1,4 +1,5 @@
 import math { tau }
+import ../state/open_stroke
 import ../state/pen
 import ../state/player
 import ./course { Course }
@@ -10,7 +11,7 @@ const ceiling_y = 62.0
 // Between flights it follows the pen, or waits on the first crest.
 fn position_on(course: Course) -> F64 {
   if player.is_playing { return player.position }
-  if pen.tool == :draw and pen.working_slot is some(slot) { return F64(slot) }
+  if pen.tool == :draw and open_stroke.working_slot is some(slot) { return F64(slot) }
   F64(course.first_crest())
 }
 

@@ -5,7 +5,10 @@ import ../rules/note { Note }
 import ../rules/pitch { letter, pitch_name }
 import ../rules/song { Song }
 import ../rules/style { Chords }
+import ../state/chosen_note
 import ../state/cursor
+import ../state/held_note
+import ../state/open_stroke
 import ../state/pen
 import ../state/player
 import ./course { Course }
@@ -48,24 +51,26 @@ pub view Sky(song: Song) {
     for pin in song.pins() {
       <Band class="held" fill="url(#sunbeam)" from={pin.start} to={pin.end()}/>
     }
-    if pen.chosen is some(note) {
+    if chosen_note.note is some(note) {
       <Band class="sweep" class.blocked={pen.is_blocked} from={note.start} to={note.end()}/>
     }
-    if pen.under_way is some(stroke) {
+    if open_stroke.stroke is some(stroke) {
       <Band
         class="sweep"
         class.blocked={pen.is_blocked}
         from={stroke.first_slot()}
         to={stroke.last_slot() + 1}
       />
-      if pen.refused_line is some(line) { <path class="flight blocked" d={Course(line).path()}/> }
+      if open_stroke.refused_line is some(line) {
+        <path class="flight blocked" d={Course(line).path()}/>
+      }
     } else if song.tune.notes.is_empty() {
       <Invitation/>
     }
     <path class="flight" d={@course.path()}/>
     <Glider course={@course}/>
     for note in song.tune.notes { <Bead note={note} limits={song.tune.limits}/> }
-    if pen.refused_note is some(note) { <RefusedNote note={note} limits={song.tune.limits}/> }
+    if held_note.refused_note is some(note) { <RefusedNote note={note} limits={song.tune.limits}/> }
     <circle
       id="cursor"
       cx={middle_of(cursor.place.slot())}
@@ -75,16 +80,16 @@ pub view Sky(song: Song) {
   </svg>
   <p id="whereabouts" class="sr-only" role="status">
     // A held note is read out below, and once is enough.
-    if pen.held is none {
+    if held_note.note is none {
       {whereabouts(song, cursor.place.slot(), pen.is_down)}
     } else {
       "Pen down."
     }
   </p>
   <p id="choice" class="sr-only" role="status">
-    if pen.refused_note is some(note) {
+    if held_note.refused_note is some(note) {
       "A move to {note.description()} would leap more than {song.tune.limits.leap.label}."
-    } else if pen.chosen is some(note) {
+    } else if chosen_note.note is some(note) {
       "Chosen. {spoken_place(note.start)}: {spoken_note(note)}"
     }
   </p>
@@ -137,7 +142,7 @@ view Guides(limits: Limits, chords: Chords) {
 // A note's head is where it begins, and its tail shows how long it's held.
 view Bead(note: Note, limits: Limits) {
   live is_sounding = player.sounding_slot is some(slot) and note.covers(slot)
-  live is_chosen = pen.chosen?.start == note.start
+  live is_chosen = chosen_note.note?.start == note.start
 
   <g
     class="bead"

@@ -1,7 +1,8 @@
 import icons { Icon }
+import ../state/chosen_note
+import ../state/notebook
 import ../state/pen { Tool }
 import ../state/player
-import ../state/notebook
 import ../state/studio
 
 pub view Toolbar() {
@@ -14,7 +15,7 @@ pub view Toolbar() {
     </button>
     <div class="segmented tools" role="group" aria-label="Tool">
       for tool in Tool.all {
-        <button aria-pressed={pen.tool == tool} on.click={pen.choose(tool)}>
+        <button aria-pressed={pen.tool == tool} on.click={pen.pick_up(tool)}>
           <Icon name={icon_of(tool)}/>{tool.label}
         </button>
       }
@@ -76,16 +77,16 @@ view TouchUps() {
   <button
     class="touch-up"
     data-tip="Cut the chosen note in two"
-    disabled={pen.chosen is none}
-    on.click={pen.touch_up_chosen(:split)}
+    disabled={chosen_note.note is none}
+    on.click={chosen_note.apply(:split)}
   >
     <Icon name={icons.scissors}/>"Split"
   </button>
   <button
     class="touch-up"
     data-tip="Join the chosen note to the next"
-    disabled={pen.chosen is none}
-    on.click={pen.touch_up_chosen(:join)}
+    disabled={chosen_note.note is none}
+    on.click={chosen_note.apply(:join)}
   >
     <Icon name={icons.link_2}/>"Join"
   </button>

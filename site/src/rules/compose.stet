@@ -1,6 +1,8 @@
 // Turns a line into a tune: first its rhythm, and then its pitches.
 import ./limits { Limits }
-import ./line { Bar, Line, Slot, bar_count, heading, max_height, slot_count, slots_per_bar }
+import ./line {
+  Bar, Line, Slot, bar_count, drawn_height, heading, max_height, slot_count, slots_per_bar,
+}
 import ./note { Note }
 import ./pitch { Pitch }
 import ./rhythm { Span, choose_rhythm }
@@ -266,8 +268,4 @@ fn choices_for(draft: Draft, limits: Limits) -> List<Pitch> {
 fn ending_of(span: Span, next: Span?) -> Ending {
   if next?.start == span.end() { return :no }
   if next is none and span.start >= slot_count - slots_per_bar { :tune } else { :phrase }
-}
-
-fn drawn_height(line: Line, slot: Slot) -> Int {
-  line[slot] else panic("notes are only drafted where the line is drawn")
 }

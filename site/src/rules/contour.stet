@@ -1,7 +1,7 @@
 // Makes the line follow notes that were set by hand. Everywhere else, the notes follow the line.
-import ./line { Height, Line, Slot, max_height, slot_count }
+import ./line { Height, Line, drawn_height, max_height, slot_count }
 import ./note { Note }
-import ./tune { climbs_to, fits_line, follows_line, sinks_to }
+import ./tune { fits_line, follows_line, steps_with }
 
 part proofs/contour
 
@@ -90,7 +90,7 @@ fn given_way_behind(drawn: Line, notes: [Note], first: Int) -> Line {
 // A step doesn't depend on the line beneath the rest of the note that it lands on, so that stays.
 fn give_way_ahead(edit line: Line, settled: Note, next: Note) {
   if settled.end() != next.start { return }
-  (from, to) = (height_at(line, settled.start), height_at(line, next.start))
+  (from, to) = (drawn_height(line, settled.start), drawn_height(line, next.start))
   if next.pitch < settled.pitch { line[next.start] = min(to, from - 1) }
   if next.pitch > settled.pitch { line[next.start] = max(to, from + 1) }
 }
@@ -98,14 +98,10 @@ fn give_way_ahead(edit line: Line, settled: Note, next: Note) {
 // The held note has to begin clear of the height where the step lands, and never pass it.
 fn give_way_behind(edit line: Line, held: Note, settled: Note) {
   if held.end() != settled.start { return }
-  landing = height_at(line, settled.start)
+  landing = drawn_height(line, settled.start)
   for slot in held.start..held.end() {
-    (height, clearance) = (height_at(line, slot), if slot == held.start { 1 } else { 0 })
+    (height, clearance) = (drawn_height(line, slot), if slot == held.start { 1 } else { 0 })
     if settled.pitch < held.pitch { line[slot] = max(height, landing + clearance) }
     if settled.pitch > held.pitch { line[slot] = min(height, landing - clearance) }
   }
-}
-
-fn height_at(line: Line, slot: Slot) -> Height {
-  line[slot] else panic("notes only sound where the line is drawn")
 }

@@ -16,6 +16,11 @@ pub type Line = [Height?; slot_count]
 
 pub const empty_line: Line = [none; slot_count]
 
+// The height beneath a note, where the line has to be drawn.
+pub fn drawn_height(line: Line, slot: Slot) -> Height {
+  line[slot] else panic("notes only sound where the line is drawn")
+}
+
 pub type Heading = up | down | neither
 
 // Which way the tune may step at `to`, after a note that's held from `from`. If the line has gone

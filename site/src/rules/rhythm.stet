@@ -99,7 +99,7 @@ fn divide(line: Line, from: Int, to: Int, pace: Pace, variation: Variation) -> L
 
 fn cost(line: Line, span: Span, pace: Pace, variation: Variation) -> Int {
   slots = span.length.slots
-  ends_phrase = height_at(line, span.end()) is none
+  ends_phrase = height_if_drawn(line, span.end()) is none
 
   // A phrase likes to come to rest on a long note, at the height where its line ends.
   length_cost = if ends_phrase {
@@ -131,7 +131,7 @@ fn drift(line: Line, span: Span) -> Int {
 // by how steeply it's reached, so that a shaky hand doesn't make notes.
 fn bend(line: Line, slot: Slot) -> Int {
   (some(before), some(here), some(after)) =
-    (height_at(line, slot - 1), line[slot], height_at(line, slot + 1)) else return 0
+    (height_if_drawn(line, slot - 1), line[slot], height_if_drawn(line, slot + 1)) else return 0
 
   corner = min((2 * here - before - after).abs() / 2, 60)
   is_turning = (here - before) * (after - here) <= 0
@@ -147,6 +147,6 @@ fn syncopation(span: Span) -> Int {
   off_beat + over_middle
 }
 
-fn height_at(line: Line, slot: Int) -> Int? {
+fn height_if_drawn(line: Line, slot: Int) -> Int? {
   if 0 <= slot < slot_count { line[slot] } else { none }
 }

@@ -66,7 +66,7 @@ pub fn Song.redrawn(self, drawn: Line) -> Outcome {
   changed = List.filled_by(slot_count, slot => line[slot] != @tune.line[slot])
   (some(first), some(last)) =
     (changed.find(true), changed.find_last_where(it => it)) else return :done(self)
-  kept = @tune.notes.filter(note => note.is_pinned or is_same_around(note, @tune.line, line))
+  kept = @tune.notes.filter(note => note.is_pinned or is_clear_of_change(note, @tune.line, line))
   fitted = compose(@tune.limits, line, @style, kept)
     else return :refused(:pins_too_far_apart(@tune.limits.leap))
   :done(Song { tune: confined(first, last + 1, @tune, fitted), style: @style })
@@ -86,7 +86,8 @@ pub fn Song.around_pins(self, drawn: Line) -> Line {
   line
 }
 
-fn is_same_around(note: Note, before: Line, after: Line) -> Bool {
+// Whether the line is as it was beneath the note, and for one slot on each side.
+fn is_clear_of_change(note: Note, before: Line, after: Line) -> Bool {
   (from, to) = (max(note.start - 1, 0), min(note.end() + 1, slot_count))
   before[from..to] == after[from..to]
 }

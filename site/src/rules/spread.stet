@@ -1,7 +1,7 @@
 // How far a change reaches. It spreads from note to note, and stops at the first one that stays.
 import ./line { Line, slot_count, slots_per_bar }
 import ./note { Note }
-import ./tune { Tune, climbs_to, fills_line, fits_line, keeps_rules, moves_with, sinks_to }
+import ./tune { Tune, fills_line, fits_line, keeps_rules, moves_with, steps_with }
 
 part proofs/spread
 

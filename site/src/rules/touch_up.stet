@@ -77,15 +77,22 @@ pub fn touch_up(song: Song, index: Int, touch: TouchUp) -> Outcome {
 spec fn is_asked_for(before: [Note], index: Int, touch: TouchUp, after: [Note]) -> Bool {
   (some(note), some(made)) = (before.get(index), after.get(index)) else return false
   match touch {
-    :move(pitch) => is_same_around(before, 1, after, 1, index)
+    :move(pitch) => keeps_other_notes(before, 1, after, 1, index)
       and made == Note { ..note, pitch, is_pinned: note.is_pinned or pitch != note.pitch }
-    :split => is_same_around(before, 1, after, 2, index) and are_parts(made, after[index + 1], note)
-    :join => is_same_around(before, 2, after, 1, index) and is_sum(made, note, before[index + 1])
+    :split =>
+      keeps_other_notes(before, 1, after, 2, index) and are_parts(made, after[index + 1], note)
+    :join => keeps_other_notes(before, 2, after, 1, index) and is_sum(made, note, before[index + 1])
   }
 }
 
 // Apart from the notes at `index` that were lost and gained, they're the same notes.
-spec fn is_same_around(before: [Note], lost: Int, after: [Note], gained: Int, index: Int) -> Bool {
+spec fn keeps_other_notes(
+  before: [Note],
+  lost: Int,
+  after: [Note],
+  gained: Int,
+  index: Int,
+) -> Bool {
   0 <= index <= before.size - lost
     and 0 <= lost
     and 0 <= gained
@@ -157,7 +164,7 @@ fn replace_notes(song: Song, index: Int, count: Int, made: [Note]) -> Outcome {
   limits = song.tune.limits
   notes = song.tune.notes[..index] + made + song.tune.notes[index + count..]
   level = Row { limits, pitch: made[0].pitch }.height()
-  proof keeps_time(song.tune, index, count, made, notes)
+  proof replacement_fits(song.tune, index, count, made, notes)
   proof row_has_room(limits, made[0].pitch, level)
   line = level_beneath(song.tune.line, notes, index, index + made.size - 1, level)
   if Tune.checked(limits, line, notes) is some(tune) { return :done(Song { ..song, tune }) }

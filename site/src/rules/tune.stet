@@ -64,12 +64,13 @@ pub spec fn limits_leaps(notes: [Note], limits: Limits) -> Bool {
 // Within a phrase, the tune never steps against the line, even after a note that's held through a
 // turn.
 pub spec fn follows_line(notes: [Note], line: Line) -> Bool {
-  every i in 1..notes.size {
-    (before, after) = (notes[i - 1], notes[i])
-    if before.end() == after.start {
-      (if after.pitch < before.pitch { sinks_to(line, before.start, after.start) })
-        and (if after.pitch > before.pitch { climbs_to(line, before.start, after.start) })
-    }
+  every i in 1..notes.size { steps_with(line, notes[i - 1], notes[i]) }
+}
+
+pub spec fn steps_with(line: Line, before: Note, after: Note) -> Bool {
+  if before.end() == after.start {
+    (if after.pitch < before.pitch { sinks_to(line, before.start, after.start) })
+      and (if after.pitch > before.pitch { climbs_to(line, before.start, after.start) })
   }
 }
 

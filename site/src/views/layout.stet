@@ -33,7 +33,7 @@ pub fn y_of_pitch(pitch: Pitch, limits: Limits) -> F64 {
 }
 
 // A pointer that's dragged past either end of the tune stays there.
-pub fn point_under(event: PointerEvent) -> Place {
+pub fn place_under(event: PointerEvent) -> Place {
   scale = scene_width / event.width
   slots = (event.x * scale - left_margin) / slot_width
   share = (lowest_y - event.y * scale) / (lowest_y - highest_y)

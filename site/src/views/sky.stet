@@ -14,14 +14,14 @@ import ../state/player
 import ./course { Course }
 import ./glider { Glider }
 import ./layout {
-  left_of, left_of_bar, middle_of, point_under, scene_width, sky_height, y_of_height, y_of_pitch,
+  left_of, left_of_bar, middle_of, place_under, scene_width, sky_height, y_of_height, y_of_pitch,
 }
 
 fn press(event: PointerEvent) {
   cursor.put_away()
 
   // On a Mac, a click with Control opens a menu, and its release is never heard.
-  if event.button == 0 and not event.ctrl { pen.press(event.id, point_under(event)) }
+  if event.button == 0 and not event.ctrl { pen.press(event.id, place_under(event)) }
 }
 
 pub view Sky(song: Song) {
@@ -38,7 +38,7 @@ pub view Sky(song: Song) {
     on.keydown={cursor.steer(event)}
     on.blur={cursor.leave()}
     on.pointerdown={press(event)}
-    on.pointermove={pen.move(event.id, point_under(event))}
+    on.pointermove={pen.move(event.id, place_under(event))}
     on.pointerup={pen.lift(event.id)}
     on.pointercancel={pen.lose(event.id)}
   >

@@ -2,14 +2,6 @@
 // the sky has more than that for each key.
 part of contour
 
-// One step of `follows_line`.
-spec fn steps_with(line: Line, before: Note, after: Note) -> Bool {
-  if before.end() == after.start {
-    (if after.pitch < before.pitch { sinks_to(line, before.start, after.start) })
-      and (if after.pitch > before.pitch { climbs_to(line, before.start, after.start) })
-  }
-}
-
 // The steps that land on the notes from `from` up to `to` follow the line.
 pub spec fn steps_follow(line: Line, notes: [Note], from: Int, to: Int) -> Bool {
   every i in 1..notes.size {

@@ -41,13 +41,6 @@ spec fn are_ends(line: Line, first: Note, last: Note) -> Bool {
   is_silent(line, 0, first.start) and is_silent(line, last.end(), slot_count)
 }
 
-spec fn steps_with(line: Line, note: Note, next: Note) -> Bool {
-  if note.end() == next.start {
-    (if next.pitch < note.pitch { sinks_to(line, note.start, next.start) })
-      and (if next.pitch > note.pitch { climbs_to(line, note.start, next.start) })
-  }
-}
-
 spec fn can_follow(tune: Tune, note: Note, next: Note) -> Bool {
   tune.limits.leap.allows(note.pitch, next.pitch) and steps_with(tune.line, note, next)
 }

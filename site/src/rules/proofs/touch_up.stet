@@ -17,11 +17,11 @@ spec fn can_replace(tune: Tune, index: Int, count: Int, made: [Note]) -> Bool {
 }
 
 spec fn is_replaced(before: [Note], index: Int, count: Int, made: [Note], after: [Note]) -> Bool {
-  is_same_around(before, count, after, made.size, index)
+  keeps_other_notes(before, count, after, made.size, index)
     and every i in 0..made.size { after[index + i] == made[i] }
 }
 
-proof fn keeps_time(tune: Tune, index: Int, count: Int, made: [Note], notes: [Note]) {
+proof fn replacement_fits(tune: Tune, index: Int, count: Int, made: [Note], notes: [Note]) {
   require can_replace(tune, index, count, made)
     and is_replaced(tune.notes, index, count, made, notes)
   claim fits_line(notes, tune.line)

@@ -1,5 +1,5 @@
 // Copying one bar over another. The copy and its original are fixed, and the other bars give way.
-import ./compose { compose, has_pins }
+import ./compose { adds_no_pins, compose, has_pins }
 import ./limits { Limits }
 import ./line { Bar, Line, bar_count, slot_count, slots_per_bar }
 import ./note { Note }
@@ -163,7 +163,7 @@ fn pasted_notes(song: Song, from: Bar, to: Bar) -> List<Note> {
   notes.filter(note => note.bar() < to) + copies + notes.filter(note => note.bar() > to)
 }
 
-// The two bars are pinned while the rest is composed, and then get their own pins back.
+// Composes the other bars again, around the copy and its original.
 fn refitted_around(
   from: Bar,
   to: Bar,
@@ -174,35 +174,13 @@ fn refitted_around(
 ) -> Tune? {
   proved require fits_line(notes, line) and fills_line(notes, line)
   claim if result is some(tune) { is_fitted_around(from, to, limits, line, notes, tune) }
-  claim if result is some(tune) {
-    every note in tune.notes {
-      if note.is_pinned { notes.has(note) }
-    }
-  }
-
+  claim if result is some(tune) { adds_no_pins(tune, notes) }
   claim every tune: Tune {
     if is_fitted_around(from, to, limits, line, notes, tune) { result is not none }
   }
 
-  held = notes.map(note => held_in(from, to, note))
-  prove every tune: Tune {
-    if is_fitted_around(from, to, limits, line, notes, tune) {
-      any other: Tune {
-        other.limits == limits and other.line == line and has_pins(other, held)
-      }
-    }
-  } by {
-    can_be_held(from, to, notes, held, tune)
-  }
-
-  fitted = try compose(limits, line, style, held)
-  freed = fitted.notes.map(note => Note { ..note, is_pinned: note.is_pinned and notes.has(note) })
-  proof pins_are_no_rule(fitted, freed)
-  proof bar_comes_back(notes, from, fitted, freed)
-  proof bar_comes_back(notes, to, fitted, freed)
-  Tune.checked(limits, line, freed) else panic("no rule depends on a pin")
-}
-
-fn held_in(from: Bar, to: Bar, note: Note) -> Note {
-  Note { ..note, is_pinned: note.is_pinned or note.bar() == from or note.bar() == to }
+  fitted = try compose(limits, line, style, notes, fixed_bars: [from, to])
+  proof fixed_bar_is_kept(notes, from, fitted)
+  proof fixed_bar_is_kept(notes, to, fitted)
+  fitted
 }

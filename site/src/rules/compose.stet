@@ -13,17 +13,30 @@ import ./tune { Tune, climbs_to, closes_loop, fits_line, keeps_rules, sinks_to }
 
 part proofs/compose
 
-// A note that's waiting for its pitch. `kept` is the note that was there before, if it stays.
-// One that's settled is treated as a pin, though nobody pinned it.
-data Draft { span: Span, kept: Note? = none, is_settled: Bool = false }
+// A note that's waiting for its pitch. `kept` is the note that was there before, if it stays. A
+// kept note only prefers its old pitch, unless it's fixed, as every pin is.
+data Draft { span: Span, kept: Note? = none, is_fixed: Bool = false }
 
-fn Draft.pin(self) -> Note? {
-  if @kept is some(note) and (note.is_pinned or @is_settled) { note } else { none }
+fn Draft.fixed(self) -> Note? {
+  if @is_fixed { @kept } else { none }
 }
 
 pub spec fn has_pins(tune: Tune, notes: [Note]) -> Bool {
   every note in notes {
     if note.is_pinned { tune.notes.has(note) }
+  }
+}
+
+pub spec fn adds_no_pins(tune: Tune, notes: [Note]) -> Bool {
+  every note in tune.notes {
+    if note.is_pinned { notes.has(note) }
+  }
+}
+
+// The tune has each of these notes that's pinned or lies in one of these bars.
+pub spec fn has_fixed(tune: Tune, notes: [Note], bars: [Bar]) -> Bool {
+  every note in notes {
+    if note.is_pinned or bars.has(note.start / slots_per_bar) { tune.notes.has(note) }
   }
 }
 
@@ -38,33 +51,42 @@ pub spec fn is_same_outside(bar: Bar, before: Tune, after: Tune) -> Bool {
     }
 }
 
-// The notes in `kept` keep their rhythm where they can, and the pinned ones always keep
-// everything. Returns none if the pins leave no way to keep the rules.
-pub fn compose(limits: Limits, line: Line, style: Style, kept: [Note]) -> Tune? {
+// The notes in `kept` keep their rhythm where they can. Those that are pinned, or lie in one of
+// `fixed_bars`, are fixed and keep everything. Returns none if they leave no way to keep the rules.
+pub fn compose(
+  limits: Limits,
+  line: Line,
+  style: Style,
+  kept: [Note],
+  fixed_bars: [Bar] = [],
+) -> Tune? {
   proved require fits_line(kept, line)
   claim if result is some(tune) { tune.limits == limits and tune.line == line }
-  claim if result is some(tune) { has_pins(tune, kept) }
+  claim if result is some(tune) { has_fixed(tune, kept, fixed_bars) }
+  claim if result is some(tune) { adds_no_pins(tune, kept) }
 
-  // It gives up only if no tune at all, in any rhythm, has this line and these pins.
+  // It gives up only if no tune at all, in any rhythm, has this line and these fixed notes.
   claim every tune: Tune {
-    if tune.limits == limits and tune.line == line and has_pins(tune, kept) { result is not none }
+    if tune.limits == limits and tune.line == line and has_fixed(tune, kept, fixed_bars) {
+      result is not none
+    }
   }
 
-  // With nothing pinned there's always a tune, if only a chant on one note.
-  claim if kept.all(note => not note.is_pinned) { result is not none }
+  // With nothing fixed there's always a tune, if only a chant on one note.
+  claim if fixed_bars.is_empty() and kept.all(note => not note.is_pinned) { result is not none }
 
-  drafts = draft_rhythm(line, style, kept)
+  drafts = draft_rhythm(line, style, kept, fixed_bars)
   proof chant_can_sing(drafts, limits, line)
   if fit(limits, line, style, drafts) is some(tune) { return tune }
 
-  // A pin may be too far to reach in so few notes. So break every bar into eighths, and then give
-  // each bar its rhythm back if it can do without them.
+  // A fixed note may be too far to reach in so few notes. So break every bar into eighths, and then
+  // give each bar its rhythm back if it can do without them.
   var is_hurried = [true; bar_count]
   quickest = hurry(drafts, is_hurried)
 
   // Any tune can be reworked in eighths, so if these fail, every rhythm would.
   prove every other: Tune {
-    if other.limits == limits and other.line == line and has_pins(other, kept) {
+    if other.limits == limits and other.line == line and has_fixed(other, kept, fixed_bars) {
       any pitches: List<Pitch> { can_sing(quickest, pitches, limits, line) }
     }
   } by {
@@ -73,7 +95,7 @@ pub fn compose(limits: Limits, line: Line, style: Style, kept: [Note]) -> Tune? 
 
   var tune = try fit(limits, line, style, quickest)
   for bar in 0..bar_count {
-    invariant has_pins(tune, kept)
+    invariant has_fixed(tune, kept, fixed_bars) and adds_no_pins(tune, kept)
 
     is_hurried[bar] = false
     match fit(limits, line, style, hurry(drafts, is_hurried)) {
@@ -92,7 +114,7 @@ pub fn refit_bar(tune: Tune, style: Style, bar: Bar) -> Tune {
   drafts = tune.notes.map(note => {
     span = Span { start: note.start, length: note.length }
     is_free = note.start / slots_per_bar == bar and not note.is_pinned
-    if is_free { Draft { span } } else { Draft { span, kept: note, is_settled: true } }
+    if is_free { Draft { span } } else { Draft { span, kept: note, is_fixed: true } }
   })
 
   // The pitches that it has now will always do.
@@ -109,7 +131,7 @@ pub fn guaranteed(found: Tune?) -> Tune {
   found else panic("it's proved to be there")
 }
 
-fn draft_rhythm(line: Line, style: Style, kept: [Note]) -> List<Draft> {
+fn draft_rhythm(line: Line, style: Style, kept: [Note], fixed_bars: [Bar]) -> List<Draft> {
   proved require fits_line(kept, line)
   claim is_drafted(result, line, slot_count)
   claim every note in kept {
@@ -117,7 +139,9 @@ fn draft_rhythm(line: Line, style: Style, kept: [Note]) -> List<Draft> {
   }
 
   claim every draft in result {
-    if draft.kept is some(note) { kept.has(note) and not draft.is_settled }
+    if draft.kept is some(note) {
+      kept.has(note) and draft.is_fixed == (note.is_pinned or fixed_bars.has(note.bar()))
+    }
   }
 
   var drafts = List<Draft>(), slot = 0
@@ -126,7 +150,9 @@ fn draft_rhythm(line: Line, style: Style, kept: [Note]) -> List<Draft> {
     invariant is_drafted(drafts, line, slot)
 
     drafts.extend(new_drafts(line, slot, note.start, style))
-    drafts.push(Draft { span: Span { start: note.start, length: note.length }, kept: note })
+    span = Span { start: note.start, length: note.length }
+    is_fixed = note.is_pinned or fixed_bars.has(note.bar())
+    drafts.push(Draft { span, kept: note, is_fixed })
     slot = note.end()
   }
 
@@ -147,11 +173,11 @@ fn hurry(drafts: [Draft], is_hurried: [Bool; bar_count]) -> List<Draft> {
   }
 
   claim every draft in drafts {
-    if draft.pin() is not none { result.has(draft) }
+    if draft.fixed() is not none { result.has(draft) }
   }
 
   claim every draft in result {
-    is_eighth = draft.pin() is none and draft.span.length == :eighth
+    is_eighth = draft.fixed() is none and draft.span.length == :eighth
     is_eighth or (drafts.has(draft) and not is_split(draft, is_hurried))
   }
 
@@ -177,7 +203,7 @@ fn hurry(drafts: [Draft], is_hurried: [Bool; bar_count]) -> List<Draft> {
 }
 
 fn is_split(draft: Draft, is_hurried: [Bool; bar_count]) -> Bool {
-  draft.pin() is none and is_hurried[draft.span.start / slots_per_bar]
+  draft.fixed() is none and is_hurried[draft.span.start / slots_per_bar]
 }
 
 fn eighths(span: Span) -> List<Draft> {
@@ -193,7 +219,7 @@ fn fit(limits: Limits, line: Line, style: Style, drafts: [Draft]) -> Tune? {
   claim if result is some(tune) { tune.limits == limits and tune.line == line }
   claim if result is some(tune) {
     every draft in drafts {
-      if draft.pin() is some(pin) { tune.notes.has(pin) }
+      if draft.fixed() is some(fixed) { tune.notes.has(fixed) }
     }
   }
 
@@ -214,7 +240,7 @@ fn fit(limits: Limits, line: Line, style: Style, drafts: [Draft]) -> Tune? {
   // The search is asked for just what the rules allow, so the check never turns a good answer down.
   prove every answer: List<Pitch> {
     can_sing(drafts, answer, limits, line)
-      == (are_pins_in_range(drafts, limits) and is_answer(answer, spots, limits.leap, is_loop))
+      == (are_fixed_in_range(drafts, limits) and is_answer(answer, spots, limits.leap, is_loop))
   } by {
     spots_ask_the_same(drafts, spots, answer, limits, line, is_loop)
   }
@@ -229,7 +255,7 @@ fn fit(limits: Limits, line: Line, style: Style, drafts: [Draft]) -> Tune? {
 }
 
 fn Draft.sung_at(self, pitch: Pitch) -> Note {
-  @pin() else Note { start: @span.start, length: @span.length, pitch }
+  @fixed() else Note { start: @span.start, length: @span.length, pitch }
 }
 
 fn spot_for(limits: Limits, line: Line, style: Style, drafts: [Draft], index: Int) -> Spot {
@@ -262,7 +288,7 @@ fn spot_for(limits: Limits, line: Line, style: Style, drafts: [Draft], index: In
 }
 
 fn choices_for(draft: Draft, limits: Limits) -> List<Pitch> {
-  if draft.pin() is some(pin) { [pin.pitch] } else { limits.pitches() }
+  if draft.fixed() is some(fixed) { [fixed.pitch] } else { limits.pitches() }
 }
 
 fn ending_of(span: Span, next: Span?) -> Ending {

@@ -49,39 +49,14 @@ proof fn same_notes_same_order(ours: [Note], theirs: [Note], line: Line, count: 
   if count > 0 { same_notes_same_order(ours, theirs, line, count - 1) }
 }
 
-proof fn pins_are_no_rule(tune: Tune, notes: [Note]) {
-  require notes.size == tune.notes.size
-  require every i, note in tune.notes { notes[i] == Note { ..note, is_pinned: notes[i].is_pinned } }
-  claim keeps_rules(tune.limits, tune.line, notes)
-}
-
-// A tune that has the two bars is still a tune once they're pinned, so `compose` won't give up.
-proof fn can_be_held(from: Bar, to: Bar, notes: [Note], held: [Note], tune: Tune) {
-  require is_fitted_around(from, to, tune.limits, tune.line, notes, tune)
-  require held == notes.map(note => held_in(from, to, note))
-  claim any other: Tune {
-    other.limits == tune.limits and other.line == tune.line and has_pins(other, held)
-  }
-
-  pinned = tune.notes.map(note => held_in(from, to, note))
-  pins_are_no_rule(tune, pinned)
-  prove Tune.checked(tune.limits, tune.line, pinned) is some(other) and has_pins(other, held)
-}
-
-// The bar's held notes cover its line, which leaves no room there for any other.
-proof fn bar_comes_back(notes: [Note], bar: Bar, fitted: Tune, freed: [Note]) {
+// The bar's fixed notes cover its line, which leaves no room there for any other.
+proof fn fixed_bar_is_kept(notes: [Note], bar: Bar, fitted: Tune) {
   require fits_line(notes, fitted.line) and fills_line(notes, fitted.line)
   require every note in notes {
-    if note.bar() == bar { fitted.notes.has(Note { ..note, is_pinned: true }) }
+    if note.bar() == bar { fitted.notes.has(note) }
   }
 
-  require freed
-    == fitted.notes.map(note => Note { ..note, is_pinned: note.is_pinned and notes.has(note) })
-  claim is_bar_kept(notes, bar, freed)
-
-  prove every note in notes {
-    notes.has(Note { ..note, is_pinned: true }) == note.is_pinned
-  }
+  claim is_bar_kept(notes, bar, fitted.notes)
 
   prove every note in fitted.notes { fitted.line[note.start] is not none }
 }

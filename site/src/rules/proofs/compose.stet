@@ -1,5 +1,5 @@
-// Why `compose` refuses only what can't be sung. Its last resort is a rhythm of pins and eighths,
-// and any tune at all can be reworked to fit that rhythm.
+// Why `compose` refuses only what can't be sung. Its last resort is a rhythm of fixed notes and
+// eighths, and any tune at all can be reworked to fit that rhythm.
 part of compose
 
 // The drafts divide this stretch of the line, and a kept note has its own place and length.
@@ -44,12 +44,12 @@ proof fn parts_follow(done: [Draft], parts: [Draft], drafts: [Draft], at: Int, l
   }
 }
 
-// Whether the drafts would keep every rule, and their pins, at these pitches.
+// Whether the drafts would keep every rule, and their fixed notes, at these pitches.
 spec fn can_sing(drafts: [Draft], pitches: [Pitch], limits: Limits, line: Line) -> Bool {
   pitches.size == drafts.size
     and (every i in 0..drafts.size {
       limits.low <= pitches[i] <= limits.high
-        and if drafts[i].pin() is some(pin) { pitches[i] == pin.pitch }
+        and if drafts[i].fixed() is some(fixed) { pitches[i] == fixed.pitch }
     })
     and (every i in 1..drafts.size {
       can_move(drafts[i - 1].span, pitches[i - 1], drafts[i].span, pitches[i], limits, line)
@@ -82,9 +82,9 @@ spec fn leans(line: Line, left: Slot, right: Slot, from: Pitch, to: Pitch) -> Bo
   (from < to and before < after) or (from > to and before > after)
 }
 
-spec fn are_pins_in_range(drafts: [Draft], limits: Limits) -> Bool {
+spec fn are_fixed_in_range(drafts: [Draft], limits: Limits) -> Bool {
   every draft in drafts {
-    if draft.pin() is some(pin) { limits.low <= pin.pitch <= limits.high }
+    if draft.fixed() is some(fixed) { limits.low <= fixed.pitch <= limits.high }
   }
 }
 
@@ -98,8 +98,8 @@ spec fn is_spot_for(spot: Spot, drafts: [Draft], index: Int, limits: Limits, lin
     and spot.may_fall == (is_free or sinks_to(line, before.start, span.start))
     and every pitch: Pitch {
       spot.choices.has(pitch)
-        == if drafts[index].pin() is some(pin) {
-          pitch == pin.pitch
+        == if drafts[index].fixed() is some(fixed) {
+          pitch == fixed.pitch
         } else {
           limits.low <= pitch <= limits.high
         }
@@ -120,10 +120,10 @@ proof fn spots_ask_the_same(
     == (limits.covers_repeat
       and closes_loop(drafts[0].span.start, drafts[drafts.size - 1].span.end()))
   claim if can_sing(drafts, pitches, limits, line) {
-    are_pins_in_range(drafts, limits) and is_answer(pitches, spots, limits.leap, is_loop)
+    are_fixed_in_range(drafts, limits) and is_answer(pitches, spots, limits.leap, is_loop)
   }
 
-  claim if are_pins_in_range(drafts, limits) and is_answer(pitches, spots, limits.leap, is_loop) {
+  claim if are_fixed_in_range(drafts, limits) and is_answer(pitches, spots, limits.leap, is_loop) {
     can_sing(drafts, pitches, limits, line)
   }
 }
@@ -150,11 +150,11 @@ proof fn singing_keeps_rules(
 }
 
 proof fn chant_can_sing(drafts: [Draft], limits: Limits, line: Line) {
-  claim if drafts.all(draft => draft.pin() is none) {
+  claim if drafts.all(draft => draft.fixed() is none) {
     any pitches: List<Pitch> { can_sing(drafts, pitches, limits, line) }
   }
 
-  if drafts.all(draft => draft.pin() is none) {
+  if drafts.all(draft => draft.fixed() is none) {
     prove can_sing(drafts, drafts.map(_ => limits.low), limits, line)
   }
 }
@@ -207,8 +207,8 @@ spec fn pitch_at(tune: Tune, slot: Slot) -> Pitch {
 
 // An eighth, or else one of the tune's own notes.
 spec fn is_quick(draft: Draft, tune: Tune) -> Bool {
-  if draft.pin() is some(pin) {
-    tune.notes.has(pin) and pin.start == draft.span.start and pin.length == draft.span.length
+  if draft.fixed() is some(fixed) {
+    tune.notes.has(fixed) and fixed.start == draft.span.start and fixed.length == draft.span.length
   } else {
     draft.span.length == :eighth
   }
@@ -217,7 +217,7 @@ spec fn is_quick(draft: Draft, tune: Tune) -> Bool {
 proof fn eighth_is_allowed(tune: Tune, draft: Draft) {
   require is_quick(draft, tune) and tune.line[draft.span.start] is not none
   claim tune.limits.low <= pitch_at(tune, draft.span.start) <= tune.limits.high
-  claim if draft.pin() is some(pin) { pitch_at(tune, draft.span.start) == pin.pitch }
+  claim if draft.fixed() is some(fixed) { pitch_at(tune, draft.span.start) == fixed.pitch }
 }
 
 proof fn eighths_connect(tune: Tune, before: Draft, after: Span) {
@@ -252,7 +252,7 @@ proof fn eighths_can_sing(tune: Tune, drafts: [Draft]) {
   pitches = drafts.map(draft => pitch_at(tune, draft.span.start))
   prove every i in 0..drafts.size {
     tune.limits.low <= pitches[i] <= tune.limits.high
-      and if drafts[i].pin() is some(pin) { pitches[i] == pin.pitch }
+      and if drafts[i].fixed() is some(fixed) { pitches[i] == fixed.pitch }
   } by {
     eighth_is_allowed(tune, drafts[i])
   }

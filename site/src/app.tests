@@ -1,5 +1,5 @@
 import test_tabs { css, open_tab, wait }
-import ./helpers { drag_through, melody, opening_melody, pin, sky, written }
+import ./helpers { bars, drag_through, melody, opening_melody, pin, press_all, sign, sky, written }
 
 with test_tabs
 
@@ -8,6 +8,22 @@ test "a first visit shows a finished tune over eight hills" {
   expect tab.count(css(".hill")) == 8 and tab.count(css(".hill.minor")) == 1
   expect tab.texts(css(".guides text")).join(" ") == "A3 B3 C4 D4 E4 F4 G4 A4 B4 C5 D5 E5"
   expect melody(tab) == opening_melody
+}
+
+test "README.md's first tune comes out as shown" {
+  tab = open_tab("/")
+  tab.click("Clear")
+  for _ in 0..20 {
+    if not tab.is_focused(sky) { tab.press("tab") }
+  }
+
+  expect tab.is_focused(sky) and tab.is_visible(css("#cursor"))
+  along = "right right right right"
+  press_all(tab, "enter {along} down down {along} down down {along} enter")
+  expect bars(tab)[..2] == ["half G4, half E4", "half D4, half rest"] and melody(tab) == "GED"
+  tab.click(sign(2))
+  tab.click("C major")
+  expect bars(tab)[..2] == ["half G4, half E4", "half C4, half rest"] and melody(tab) == "GEC"
 }
 
 test "a line that can't be followed round the loop says why" {

@@ -1,7 +1,7 @@
 // Changing one note by hand. Nothing is composed afresh, so the chords have no say.
 import ./contour { has_same_breaths, is_level, level_beneath, moves_no_farther }
 import ./limits { Limits }
-import ./line { Height, Line, max_height, slot_count, slots_per_bar }
+import ./line { Height, Line, max_height, slots_per_bar }
 import ./note { Length, Note }
 import ./pitch { Pitch }
 import ./row { Row, is_on_row }

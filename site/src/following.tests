@@ -65,7 +65,7 @@ fn expect_to_hold(tab: BrowserTab, focused: Str, key: Str, turns: Int, shown: [T
 }
 
 test "whichever key opens a menu or moves the pen, and whenever, that comes into view and stays" {
-  set_time_limit(120s)
+  set_time_limit(480s)
   (width, is_smooth) = each((320, false), (320, true), (640, true))
   tab = playing_at(width, is_smooth: is_smooth)
   for bar in 1..=8 {

@@ -107,7 +107,7 @@ test "a stroke that would strand two pins is flagged, refused and explained" {
   tab = with_distant_pins()
   tab.click("Erase")
   press_through(tab, [(0, "C4"), (24, "C4")])
-  expect tab.count(css(".sweep.blocked")) == 1
+  expect tab.count(css(".sweep.blocked")) == 1 and tab.count(css(".flight.blocked")) == 1
   tab.pointer_up()
   expect melody(tab) == opening_melody
   expect tab.has_text(css(".toast"), "leaps a fifth at most")
@@ -157,4 +157,14 @@ test "Clear is refused if it would strand two pins, and adds no step to Undo" {
 
   tab.click("Undo")
   expect pinned(tab) == "C"
+}
+
+test "a stroke keeps the tool that it began with" {
+  tab = open_tab("/")
+  tab.click("Pin")
+  press_through(tab, [(0, "C4"), (2, "C4")])
+  tab.press(each("e", "t"))
+  point(tab, 3, "C4")
+  tab.pointer_up()
+  expect pinned(tab) == "CEF" and melody(tab) == opening_melody
 }

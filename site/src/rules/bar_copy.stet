@@ -160,7 +160,14 @@ fn pasted_notes(song: Song, from: Bar, to: Bar) -> List<Note> {
     Note { ..note, start, is_pinned: note.is_pinned or song.is_pinned_at(start) }
   })
 
-  notes.filter(note => note.bar() < to) + copies + notes.filter(note => note.bar() > to)
+  earlier = notes.filter(note => note.bar() < to)
+  later = notes.filter(note => note.bar() > to)
+
+  // Each part is in order and keeps to its own bars, so they're in order when they're joined.
+  prove are_apart(earlier) and are_apart(copies) and are_apart(later)
+  proof joined_are_apart(earlier, copies, to * slots_per_bar)
+  proof joined_are_apart(earlier + copies, later, (to + 1) * slots_per_bar)
+  earlier + copies + later
 }
 
 // Composes the other bars again, around the copy and its original.

@@ -16,6 +16,19 @@ spec fn is_fitted_around(
     and is_bar_kept(notes, to, tune.notes)
 }
 
+spec fn are_apart(notes: [Note]) -> Bool {
+  every later in 0..notes.size {
+    every earlier in 0..later { notes[earlier].end() <= notes[later].start }
+  }
+}
+
+proof fn joined_are_apart(left: [Note], right: [Note], border: Int) {
+  require are_apart(left) and are_apart(right)
+  require every note in left { note.end() <= border }
+  require every note in right { border <= note.start }
+  claim are_apart(left + right)
+}
+
 // Any tune that has the copy agrees with what was pasted, wherever that's fixed.
 proof fn copies_agree(song: Song, from: Bar, to: Bar, line: Line, notes: [Note], tune: Tune) {
   require from != to and has_copy(song, from, to, tune)
